@@ -1,0 +1,64 @@
+// A system call in progress, and the two ways out of it: returning and retreating.
+//
+// A call leaves its caller's registers alone while it works, and only counts what it has done. On
+// the way out, all of the new registers are worked out from that one count, so they can't disagree.
+import ./machine { Memory, Registers, Service, memory_size }
+
+pub type Call {
+  pub readonly service: Service,
+  pub readonly caller: Registers,  // as the trap left them, with pc already past the call
+  pub readonly done: u16 = 0,
+}
+  claim @caller.pc >= 1 and @done <= @caller.cnt
+  claim is_in_memory(@service, @caller)
+
+fn is_in_memory(service: Service, registers: Registers) -> Bool {
+  room = memory_size - Int(registers.cnt)
+  (not service.uses_src or registers.src <= room)
+    and (not service.uses_dst or registers.dst <= room)
+}
+
+// Traps into the kernel from the instruction at pc. Returns none if a block runs off the end of
+// memory.
+pub fn enter(service: Service, registers: Registers) -> Call? {
+  require registers.pc < u16.max_value()
+
+  if not is_in_memory(service, registers) { return none }
+  Call { service, caller: Registers { ..registers, pc: registers.pc + 1 } }
+}
+
+pub fn Call.is_finished(self) -> Bool { @done == @caller.cnt }
+
+// Does one tick's work.
+pub fn Call.work(edit self, edit memory: Memory, edit paper: List<u8>) {
+  amount = min(@caller.cnt - @done, @service.rate)
+  from = Int(@caller.src) + @done
+  match @service {
+    :copy_block => copy_upward(edit memory, from, Int(@caller.dst) + @done, amount)
+    :print_text => paper.extend(memory[from..from + amount])
+    :sleep => {}
+  }
+
+  @done += amount
+}
+
+// This isn't a memmove. Going a byte at a time makes the result the same wherever a copy is split,
+// even if its blocks overlap.
+fn copy_upward(edit memory: Memory, from: Size, to: Size, count: Size) {
+  require from + count <= memory_size, to + count <= memory_size
+
+  for i in 0..count { memory[to + i] = memory[from + i] }
+}
+
+// Returns the registers for going on after the call.
+pub fn Call.leave(self) -> Registers {
+  Registers {
+    ..@caller,
+    src: if @service.uses_src { @caller.src + @done } else { @caller.src },
+    dst: if @service.uses_dst { @caller.dst + @done } else { @caller.dst },
+    cnt: @caller.cnt - @done,
+  }
+}
+
+// Returns the registers of a task that's about to make this call, for just the work that's left.
+pub fn Call.retreat(self) -> Registers { Registers { ..@leave(), pc: @caller.pc - 1 } }

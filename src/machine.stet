@@ -1,0 +1,21 @@
+// The machine as a task sees it: its memory, its registers and its instructions.
+
+pub const memory_size = 0x8000
+
+pub type Memory = [u8; memory_size]
+
+// This is all that the kernel keeps of a stopped task.
+pub data Registers {
+  pc: u16 = 0,   // the number of the next instruction
+  src: u16 = 0,  // the address that a call reads next
+  dst: u16 = 0,  // the address that a call writes next
+  cnt: u16 = 0,  // the bytes or ticks that a call has left
+  acc: u16 = 0,  // the counter of `loop`, which no call touches
+}
+
+// The system calls. Each works through `cnt` units, at `rate` of them in a tick.
+pub table Service | mnemonic: Str | uses_src: Bool | uses_dst: Bool | rate: u16 | unit: Str {
+  copy_block      | "copy"        | true           | true           | 8         | "byte"
+  print_text      | "print"       | true           | false          | 1         | "byte"
+  sleep           | "sleep"       | false          | false          | 1         | "tick"
+}

@@ -4,6 +4,9 @@ pub const memory_size = 0x8000
 
 pub type Memory = [u8; memory_size]
 
+// A task's place in the order of turns.
+pub type TaskId = Size
+
 // This is all that the kernel keeps of a stopped task.
 pub data Registers {
   pc: u16 = 0,   // the number of the next instruction

@@ -22,3 +22,33 @@ pub table Service | mnemonic: Str | uses_src: Bool | uses_dst: Bool | rate: u16 
   print_text      | "print"       | true           | false          | 1         | "byte"
   sleep           | "sleep"       | false          | false          | 1         | "tick"
 }
+
+// New values for some of the registers.
+pub data Changes {
+  pc: u16? = none,
+  src: u16? = none,
+  dst: u16? = none,
+  cnt: u16? = none,
+  acc: u16? = none,
+}
+
+pub fn Registers.changed(self, changes: Changes) -> Registers {
+  Registers {
+    pc: changes.pc else @pc,
+    src: changes.src else @src,
+    dst: changes.dst else @dst,
+    cnt: changes.cnt else @cnt,
+    acc: changes.acc else @acc,
+  }
+}
+
+pub type Instruction =
+  | set(Changes)     // a jump is a change to pc
+  | count_down(u16)  // takes 1 from acc, and jumps here unless that leaves none
+  | call(Service)
+  | halt
+
+// pc has to be able to point just past the last instruction.
+pub const max_program_size = 0xffff
+
+pub type Program = List<Instruction> where it.size <= max_program_size

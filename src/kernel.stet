@@ -1,0 +1,120 @@
+// The kernel, which gives each task one turn in every tick of the clock.
+import ./calls { Call }
+import ./locks { Lock, LockSet, Locks }
+import ./machine { Memory, Program, Registers, Service, TaskId }
+
+pub type State =
+  | stopped(Registers)
+  | ready(Registers)      // between instructions
+  | locking(Call, Lock?)  // with the lock that it found busy, if it has tried yet
+  | working(Call)
+
+pub data Task { program: Program, state: State }
+
+// What the kernel has to tell the transcript.
+pub data Event { task: TaskId, kind: EventKind }
+
+pub type EventKind =
+  | entered(Service, Registers)
+  | blocked(Lock, owner: TaskId)
+  | locked(LockSet)
+  | returned(Exit)
+  | faulted(Service, Registers)
+  | halted(Registers)
+
+// How a call ended. What a print typed is the last `call.done` bytes before `paper_end`.
+pub data Exit { call: Call, released: LockSet, paper_end: Size }
+
+pub type Kernel {
+  pub readonly tasks: List<Task>,
+  pub readonly locks: Locks,
+  pub readonly memory: Memory,
+  pub readonly paper: List<u8> = [],  // all that the teletype has typed
+  pub readonly clock: Size = 0,
+}
+
+pub fn Kernel.new(programs: [Program], memory: Memory) -> Kernel {
+  tasks = programs.map(program => Task { program, state: :ready(Registers {}) })
+  Kernel { tasks, locks: Locks.new(), memory }
+}
+
+pub fn Kernel.is_idle(self) -> Bool { @tasks.all(task => task.state is :stopped(_)) }
+
+pub fn Kernel.tick(edit self, edit events: List<Event>) {
+  @clock += 1
+  for id in 0..@tasks.size { @give_turn(id, edit events) }
+}
+
+// A call can trap, lock and work in a single turn. So restarting one costs no time, and it makes
+// progress even if it's stopped after every tick.
+fn Kernel.give_turn(edit self, id: TaskId, edit events: List<Event>) {
+  require id < @tasks.size
+
+  @execute(id, edit events)
+  @take_locks(id, edit events)
+  @work(id, edit events)
+}
+
+fn Kernel.execute(edit self, id: TaskId, edit events: List<Event>) {
+  require id < @tasks.size
+
+  :ready(registers) = @tasks[id].state else return
+  @tasks[id].state = match @tasks[id].program.get(registers.pc) {
+    some(:set(changes)) => :ready(Registers { ..registers, pc: registers.pc + 1 }.changed(changes))
+    some(:count_down(target)) => :ready(counted_down(registers, target))
+    some(:call(service)) => trap(id, service, registers, edit events)
+    some(:halt) | none => {
+      events.push(Event { task: id, kind: :halted(registers) })
+      :stopped(registers)
+    }
+  }
+}
+
+fn counted_down(registers: Registers, target: u16) -> Registers {
+  if registers.acc > 1 {
+    Registers { ..registers, pc: target, acc: registers.acc - 1 }
+  } else {
+    Registers { ..registers, pc: registers.pc + 1, acc: 0 }
+  }
+}
+
+// A fault is just another clean stop: the operator can mend the registers and resume the call.
+fn trap(id: TaskId, service: Service, registers: Registers, edit events: List<Event>) -> State {
+  call = calls.enter(service, registers) else {
+    events.push(Event { task: id, kind: :faulted(service, registers) })
+    return :stopped(registers)
+  }
+
+  events.push(Event { task: id, kind: :entered(service, registers) })
+  :locking(call, none)
+}
+
+fn Kernel.take_locks(edit self, id: TaskId, edit events: List<Event>) {
+  require id < @tasks.size
+
+  :locking(call, awaited) = @tasks[id].state else return
+  if awaited is some(lock) and @locks.owners[lock] is not none { return }
+
+  if @locks.acquire(id, call) is some(busy) {
+    owner = @locks.owners[busy] else panic("a busy lock has an owner")
+    events.push(Event { task: id, kind: :blocked(busy, owner) })
+    @tasks[id].state = :locking(call, busy)
+  } else {
+    events.push(Event { task: id, kind: :locked(@locks.held_by(id)) })
+    @tasks[id].state = :working(call)
+  }
+}
+
+fn Kernel.work(edit self, id: TaskId, edit events: List<Event>) {
+  require id < @tasks.size
+
+  if edit @tasks[id].state is :working(call) {
+    call.work(edit @memory, edit @paper)
+    if not call.is_finished() { return }
+
+    exit = Exit { call, released: @locks.held_by(id), paper_end: @paper.size }
+    @locks.release(id)
+    @tasks[id].state = :ready(exit.call.leave())
+    events.push(Event { task: id, kind: :returned(exit) })
+  }
+}

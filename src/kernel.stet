@@ -1,7 +1,7 @@
 // The kernel, which gives each task one turn in every tick of the clock.
 import ./calls { Call }
 import ./locks { Lock, LockSet, Locks }
-import ./machine { Memory, Program, Registers, Service, TaskId }
+import ./machine { Changes, Memory, Program, Registers, Service, TaskId }
 
 pub type State =
   | stopped(Registers)
@@ -117,4 +117,42 @@ fn Kernel.work(edit self, id: TaskId, edit events: List<Event>) {
     @tasks[id].state = :ready(exit.call.leave())
     events.push(Event { task: id, kind: :returned(exit) })
   }
+}
+
+// Stops a task at once. If it was in a call, the call retreats, and this returns how it ended.
+pub fn Kernel.stop(edit self, id: TaskId) -> Exit? {
+  require id < @tasks.size
+
+  match @tasks[id].state {
+    :stopped(registers) | :ready(registers) => {
+      @tasks[id].state = :stopped(registers)
+      none
+    }
+    :locking(call, _) | :working(call) => {
+      exit = Exit { call, released: @locks.held_by(id), paper_end: @paper.size }
+      @locks.release(id)
+      @tasks[id].state = :stopped(exit.call.retreat())
+      exit
+    }
+  }
+}
+
+// Only a stopped task has registers to show.
+pub fn Kernel.registers(self, id: TaskId) -> Registers? {
+  require id < @tasks.size
+
+  if @tasks[id].state is :stopped(registers) { registers } else { none }
+}
+
+pub fn Kernel.alter(edit self, id: TaskId, changes: Changes) {
+  require id < @tasks.size, @tasks[id].state is :stopped(_)
+
+  if edit @tasks[id].state is :stopped(registers) { registers = registers.changed(changes) }
+}
+
+// There's no call to pick up again. The task just runs the instruction at pc.
+pub fn Kernel.resume(edit self, id: TaskId) {
+  require id < @tasks.size
+
+  if @tasks[id].state is :stopped(registers) { @tasks[id].state = :ready(registers) }
 }

@@ -1,4 +1,4 @@
-import ./machine { Changes, Instruction, memory_size }
+import ./machine { memory_size }
 
 const alphabet = "abcdefghijklmnopqrstuvwxyz"
 
@@ -55,4 +55,58 @@ test "a call that runs off the end of memory stops its task before it moves anyt
   kernel.run_to_end()
   expect kernel.tasks[0].state == :stopped(Registers { pc: 1, dst: 0x7fff, cnt: 2 })
   expect kernel.memory[0x7fff] == 0
+}
+
+test "stopping a print gives the teletype to the next task, and resuming types the rest" {
+  var kernel = boot([one_call(:print_text, 0, 0, 5), one_call(:print_text, 23, 0, 3)])
+  kernel.run_for(3)
+  expect kernel.registers(0) is none
+  expect kernel.stop(0) is some(exit) and exit.released[..2] == [true, true]
+  expect kernel.registers(0) == Registers { pc: 1, src: 2, cnt: 3 }
+
+  kernel.run_to_end()
+  kernel.resume(0)
+  kernel.run_to_end()
+  expect kernel.paper == "abxyzcde".bytes
+}
+
+test "a task that's stopped while it waits for a lock gives up those that it has" {
+  var kernel = boot([one_call(:copy_block, 0, 100, 26), one_call(:print_text, 0, 0, 3)])
+  kernel.run_for(2)
+  expect kernel.locks.owners[..2] == [1, 0]
+  expect kernel.stop(1) is some(exit) and exit.call.done == 0
+  expect kernel.locks.owners[..2] == [none, 0]
+  expect kernel.registers(1) == Registers { pc: 1, cnt: 3 }
+}
+
+test "a resumed call obeys altered registers" {
+  var kernel = boot([one_call(:copy_block, 0, 100, 26)])
+  kernel.run_for(2)
+  _ = kernel.stop(0)
+  kernel.alter(0, Changes { src: 23, dst: 0x5000, cnt: 2 })
+  kernel.resume(0)
+  kernel.run_to_end()
+  expect kernel.memory[100..110] == "abcdefgh\0\0".bytes
+  expect kernel.memory[0x5000..0x5003] == "xy\0".bytes
+}
+
+test "a stop after every tick costs a lone task nothing" {
+  programs = [one_call(each(Service.all), 1, 3, each(u16(0), 1, 8, 9, 25))]
+  var calm = boot(programs), pestered = boot(programs)
+  calm.run_to_end()
+  while not pestered.is_idle() {
+    _ = pestered.stop(0)
+    pestered.resume(0)
+    pestered.run_for(1)
+  }
+
+  expect pestered == calm
+}
+
+test "a sleep doesn't go on while its task is stopped" {
+  var kernel = boot([one_call(:sleep, 0, 0, 10)])
+  kernel.run_for(5)
+  _ = kernel.stop(0)
+  kernel.run_for(100)
+  expect kernel.registers(0) == Registers { pc: 1, cnt: 6 }
 }

@@ -1,0 +1,42 @@
+// Reads a whole script, so that any mistake in it is found before the machine starts.
+import ./assembler { BadLine, NumberedLine, Setup, on_line }
+import ./syntax
+
+pub data Script { setup: Setup }
+
+pub fn parse(source: Str) -> Script {
+  lines = numbered_lines(source)
+  var setup = Setup.new(), at = 0
+  while lines.get(at) is some(next) {
+    match next.line.words[..] {
+      ["text", ..] => on_line(next.number, () => setup.add_text(next.line))
+      ["task", ..] => {
+        size = lines[at + 1..].find_where(is_end)
+          else fail BadLine { number: next.number, message: "this task has no end" }
+        setup.add_task(next, lines[at + 1..at + 1 + size])
+        at += size + 1
+      }
+      else => fail BadLine { number: next.number, message: "expected text or task" }
+    }
+
+    at += 1
+  }
+
+  Script { setup }
+}
+
+fn is_end(next: NumberedLine) -> Bool { next.line.words == ["end"] and next.line.quoted is none }
+
+// Leaves out lines that are blank or only a comment.
+fn numbered_lines(source: Str) -> List<NumberedLine> {
+  var lines = List<NumberedLine>()
+  for index, text in source.lines() {
+    line = syntax.split_line(text) catch mistake {
+      fail BadLine { number: index + 1, message: mistake.message }
+    }
+
+    if not line.is_blank() { lines.push(NumberedLine { number: index + 1, line }) }
+  }
+
+  lines
+}

@@ -1,14 +1,21 @@
 // Reads a whole script, so that any mistake in it is found before the machine starts.
 import ./assembler { BadLine, NumberedLine, Setup, on_line }
-import ./syntax
+import ./commands { Command }
+import ./syntax { Line }
 
-pub data Script { setup: Setup }
+pub data Script { setup: Setup, orders: List<Order> }
+
+// A command, with its words for the transcript.
+pub data Order { words: Text, command: Command }
 
 pub fn parse(source: Str) -> Script {
   lines = numbered_lines(source)
-  var setup = Setup.new(), at = 0
+  var setup = Setup.new(), orders = List<Order>(), at = 0
   while lines.get(at) is some(next) {
     match next.line.words[..] {
+      ["text" | "task", ..] if not orders.is_empty() => {
+        fail BadLine { number: next.number, message: "texts and tasks go before the first command" }
+      }
       ["text", ..] => on_line(next.number, () => setup.add_text(next.line))
       ["task", ..] => {
         size = lines[at + 1..].find_where(is_end)
@@ -16,13 +23,17 @@ pub fn parse(source: Str) -> Script {
         setup.add_task(next, lines[at + 1..at + 1 + size])
         at += size + 1
       }
-      else => fail BadLine { number: next.number, message: "expected text or task" }
+      else => orders.push(on_line(next.number, () => parse_order(next.line, setup)))
     }
 
     at += 1
   }
 
-  Script { setup }
+  Script { setup, orders }
+}
+
+pub fn parse_order(line: Line, setup: Setup) -> Order {
+  Order { words: line.words.join(" "), command: commands.parse(line, setup) }
 }
 
 fn is_end(next: NumberedLine) -> Bool { next.line.words == ["end"] and next.line.quoted is none }

@@ -1,4 +1,5 @@
 import ./machine { Changes }
+import ./syntax { Block }
 
 fn mistake_in(source: Str) -> Text {
   _ = parse(source) catch bad { return "{bad.number}: {bad.message}" }
@@ -58,4 +59,49 @@ test "a task may fill the range of pc, and no more" {
   body = "halt\n".repeat(65535)
   expect parse("task a\n{body}last:\nend").setup.tasks[0].labels["last"] == 65535
   expect mistake_in("task a\n{body}halt\nend") == "65537: a task has room for 65535 instructions"
+}
+
+const two_tasks = "text hi 16 \"hi\"\ntask a\nend\ntask b\nhalt\nlast: halt\nend\n"
+
+test "the operator may name tasks, texts and a task's own labels" {
+  orders = parse(
+    two_tasks + """
+      run
+      run   70000 ; more than a register holds
+      stop a
+      show b
+      set b pc=last src=hi+1
+      resume b
+      dump hi #hi
+      locks
+      paper
+      """
+  ).orders
+  expect orders[1].words == "run 70000"
+  expect orders.map(order => order.command) == [
+    :run(none),
+    :run(70000),
+    :stop(0),
+    :show(1),
+    :set(1, Changes { pc: 1, src: 17 }),
+    :resume(1),
+    :dump(Block { address: 16, size: 2 }),
+    :locks,
+    :paper,
+  ]
+}
+
+test "a mistake in a command names its line" {
+  for (source, message) in [
+    ("stop c", "8: there's no task named 'c'"),
+    ("set a pc=last", "8: this task has no label 'last'"),
+    ("set a", "8: expected REGISTER=VALUE"),
+    ("run -1", "8: '-1' isn't a number that's in range"),
+    ("dump 0x7fff 2", "8: the dump runs off the end of memory"),
+    ("locks \"a\"", "8: only a text may have a string"),
+    ("go", "8: expected run [TICKS], stop TASK"),
+    ("run\ntask c\nend", "9: texts and tasks go before the first command"),
+  ] {
+    expect mistake_in(two_tasks + source).starts_with(message)
+  }
 }

@@ -1,0 +1,129 @@
+// Words what happens on the machine. Each line has the tick, whom it's about, and what they did.
+import ./kernel { Event, Exit, Kernel }
+import ./locks { Lock, LockSet, teletype }
+import ./machine { Registers, Service, TaskId }
+
+pub type Transcript {
+  names: List<Text>,
+  name_width: Size,
+  pub pending: Text = "",  // the lines that haven't been printed yet
+}
+
+const tick_width = 6
+
+pub fn Transcript.new(take names: List<Text>) -> Transcript {
+  name_width = names.map(name => name.size).max() else 0
+  Transcript { names, name_width }
+}
+
+pub fn Transcript.say(edit self, kernel: Kernel, task: TaskId, message: Str) {
+  tick = "{kernel.clock}".pad_start(tick_width)
+  @pending.add("{tick}  {@names[task].pad_end(@name_width)}  {message}\n")
+}
+
+// Adds a line that's about no one task.
+pub fn Transcript.announce(edit self, kernel: Kernel, message: Str) {
+  @pending.add("{"{kernel.clock}".pad_start(tick_width)}  {message}\n")
+}
+
+fn Transcript.add_detail(edit self, message: Str) {
+  @pending.add("{" ".repeat(tick_width + @name_width + 6)}{message}\n")
+}
+
+pub fn Transcript.report(edit self, kernel: Kernel, event: Event) {
+  task = event.task
+  match event.kind {
+    :entered(service, registers) => {
+      @say(kernel, task, "calls {service.mnemonic} {arguments(service, registers)}")
+    }
+    :blocked(lock, owner) => {
+      @say(kernel, task, "waits for {lock_name(lock)}, which {@names[owner]} holds")
+    }
+    :locked(held) => if held.has(true) { @say(kernel, task, "locks {lock_names(held)}") }
+    :returned(exit) => {
+      @say(kernel, task, "returns from {exit.call.service.mnemonic}")
+      @add_exit(kernel, exit)
+    }
+    :faulted(service, registers) => {
+      call = "{service.mnemonic} {arguments(service, registers)}"
+      @say(kernel, task, "FAULTS at pc={registers.pc}: {call} runs off the end of memory")
+    }
+    :halted(registers) => @say(kernel, task, "halts at pc={registers.pc}")
+  }
+}
+
+// `stopped` is the record that the kernel has kept of the task.
+pub fn Transcript.report_retreat(
+  edit self,
+  kernel: Kernel,
+  task: TaskId,
+  exit: Exit,
+  stopped: Registers,
+) {
+  service = exit.call.service
+  caller = exit.call.caller
+  progress = "{exit.call.done} of {Int(caller.cnt).with_noun(service.unit, "{service.unit}s")}"
+  @say(kernel, task, "RETREATS from {service.mnemonic} after {progress}")
+  @add_exit(kernel, exit)
+
+  var moves = "pc {caller.pc} -> {stopped.pc}"
+  if caller.src != stopped.src { moves.add(", src {hex(caller.src)} -> {hex(stopped.src)}") }
+  if caller.dst != stopped.dst { moves.add(", dst {hex(caller.dst)} -> {hex(stopped.dst)}") }
+  if caller.cnt != stopped.cnt { moves.add(", cnt {caller.cnt} -> {stopped.cnt}") }
+  @add_detail(moves)
+}
+
+fn Transcript.add_exit(edit self, kernel: Kernel, exit: Exit) {
+  if exit.call.service is :print_text and exit.call.done > 0 {
+    @add_detail(
+      "typed \"{escaped(kernel.paper[exit.paper_end - exit.call.done..exit.paper_end])}\""
+    )
+  }
+
+  if exit.released.has(true) { @add_detail("unlocks {lock_names(exit.released)}") }
+}
+
+pub fn register_text(registers: Registers) -> Text {
+  Registers { pc, src, dst, cnt, acc } = registers
+  "pc={pc} src={hex(src)} dst={hex(dst)} cnt={cnt} acc={acc}"
+}
+
+fn arguments(service: Service, registers: Registers) -> Text {
+  var text = ""
+  if service.uses_src { text.add("src={hex(registers.src)} ") }
+  if service.uses_dst { text.add("dst={hex(registers.dst)} ") }
+  text.add("cnt={registers.cnt}")
+  text
+}
+
+fn hex(address: Int) -> Text { "0x{address.hex(4)}" }
+
+fn lock_name(lock: Lock) -> Text {
+  if lock == teletype { "tty" } else { "bank {lock - 1}" }
+}
+
+fn lock_names(set: LockSet) -> Text {
+  var text = ""
+  for lock, is_member in set {
+    if not is_member { continue }
+    if not text.is_empty() { text.add(", ") }
+    text.add(lock_name(lock))
+  }
+
+  text
+}
+
+// Spells bytes as a script's string does, so that a task can't send the terminal control codes.
+fn escaped(bytes: [u8]) -> Text {
+  var text = ""
+  for byte in bytes {
+    match byte {
+      '\n' => text.add(`\n`)
+      '"' | '\\' => text.add("\\{Char(byte)}")
+      ' '..='~' => text.push(byte)
+      else => text.add("\\x{Int(byte).hex(2)}")
+    }
+  }
+
+  text
+}

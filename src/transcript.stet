@@ -10,6 +10,7 @@ pub type Transcript {
 }
 
 const tick_width = 6
+const margin: Text = " ".repeat(tick_width + 2)
 
 pub fn Transcript.new(take names: List<Text>) -> Transcript {
   name_width = names.map(name => name.size).max() else 0
@@ -27,7 +28,7 @@ pub fn Transcript.announce(edit self, kernel: Kernel, message: Str) {
 }
 
 fn Transcript.add_detail(edit self, message: Str) {
-  @pending.add("{" ".repeat(tick_width + @name_width + 6)}{message}\n")
+  @pending.add("{margin}{" ".repeat(@name_width)}    {message}\n")
 }
 
 pub fn Transcript.report(edit self, kernel: Kernel, event: Event) {
@@ -81,6 +82,39 @@ fn Transcript.add_exit(edit self, kernel: Kernel, exit: Exit) {
   }
 
   if exit.released.has(true) { @add_detail("unlocks {lock_names(exit.released)}") }
+}
+
+pub fn Transcript.show_locks(edit self, kernel: Kernel) {
+  if kernel.locks.owners.all(owner => owner is none) { @announce(kernel, "every lock is free") }
+  for task in 0..@names.size {
+    held = kernel.locks.held_by(task)
+    if held.has(true) { @say(kernel, task, "holds {lock_names(held)}") }
+    if kernel.tasks[task].state is :locking(_, some(lock)) {
+      @say(kernel, task, "is waiting for {lock_name(lock)}")
+    }
+  }
+}
+
+pub fn Transcript.show_paper(edit self, kernel: Kernel) {
+  if kernel.paper.is_empty() { return @announce(kernel, "the paper is blank") }
+  for line in (kernel.paper.strip_suffix("\n") else kernel.paper).split('\n') {
+    @pending.add("{margin}| {escaped(line)}\n")
+  }
+}
+
+const dump_width = 16
+
+pub fn Transcript.show_memory(edit self, address: Size, bytes: [u8]) {
+  for at in 0..bytes.size by dump_width {
+    row = bytes[at..].first_items(dump_width)
+    codes = row.map(byte => Int(byte).hex(2)).join(" ").pad_end(dump_width * 3)
+    @pending.add("{margin}{hex(address + at)}  {codes} ")
+    for byte in row {
+      @pending.push(if byte is ' '..='~' { byte } else { '.' })
+    }
+
+    @pending.add("\n")
+  }
 }
 
 pub fn register_text(registers: Registers) -> Text {

@@ -1,16 +1,18 @@
-// cleanstop SCRIPT
+// cleanstop SCRIPT [--console]
 //
 // Runs a script's tasks and operator's commands, and prints a transcript.
 import cli
 import io
 import system
-import ./assembler { BadLine }
-import ./script { Script }
+import ./assembler { BadLine, Setup }
+import ./script { Order, Script }
 import ./session { Session }
+import ./syntax { Mistake }
 
 // Runs scripted tasks on a time-sharing kernel whose system calls retreat when they're stopped.
 data Options {
   script: cli.File,  // the texts, the tasks and the operator's commands
+  console: Bool,     // then take more commands from standard input
 }
 
 Options is cli.Cli { script as "SCRIPT" }
@@ -34,7 +36,34 @@ fn run(options: Options) -> u8 {
     session.obey(order.command, text => print(text))
   }
 
-  0
+  if options.console { run_console(edit session, setup) } else { 0 }
+}
+
+// A mistake doesn't end the session, but the exit code tells of it.
+fn run_console(edit session: Session, setup: Setup) -> u8 {
+  is_typed = Terminal.is_terminal(:input) and Terminal.is_terminal(:output)
+  var input = io.stdin(), exit_code: u8 = 0
+  loop {
+    if is_typed { print("* ") }
+    bytes = input.read_line() else break
+    order = read_order(bytes, setup) catch Mistake(mistake) {
+      exit_code = report(exit_mistake, mistake.message)
+      continue
+    }
+
+    some(Order { words, command }) = order else continue
+    if not is_typed { session.echo(words) }
+    session.obey(command, text => print(text))
+  }
+
+  if is_typed { print("\n") }
+  exit_code
+}
+
+// Returns none for a line that's blank or only a comment.
+fn read_order(bytes: [u8], setup: Setup) -> Order? {
+  line = syntax.split_line(bytes.utf8() else syntax.refuse("the line isn't UTF-8"))
+  if line.is_blank() { none } else { script.parse_order(line, setup) }
 }
 
 // Prints the message on standard error, with any control characters escaped, and returns the code.

@@ -52,6 +52,20 @@ test "nothing runs if the script has a mistake or can't be read" with scenarios 
   })
 }
 
+test "the console goes on from the script, and past a mistake" with scenarios {
+  with_script("task a\nset cnt=9\nsleep\nend\nrun 1", () => {
+    shown = "* run 1\n* stop a\n     1  a  is stopped at pc=1 src=0x0000 dst=0x0000 cnt=9 acc=0\n"
+    expect run_command("in --console", input: "\n; hm\nstop a") == CommandResult { stdout: shown }
+    expect run_command("in --console", input: "stop b\nstop a\n") == CommandResult {
+      exit_code: 1,
+      stdout: shown,
+      stderr: "cleanstop: there's no task named 'b'\n",
+    }
+
+    expect run_command("in", input: "stop a") == CommandResult { stdout: "* run 1\n" }
+  })
+}
+
 test "a reader that goes away ends an endless run with 141" with scenarios {
   with_script("task a\nsleep\njump 0\nend\nrun", () => {
     process = start_command("in")

@@ -2,6 +2,8 @@
 import server/scenarios { CommandResult, run_command, start_command }
 
 const hello: Str = embed "../demos/hello.ops"
+const tour: Str = embed "../demos/tour.ops"
+const fault: Str = embed "../demos/fault.ops"
 
 fn with_script(source: Str, scene: fn()) {
   scenarios.run(main, autostart: false, files: [("in", source)], scene)
@@ -35,6 +37,18 @@ test "the first demo" with scenarios {
 
         """,
     }
+  })
+}
+
+test "the other demos end as their comments say" with scenarios {
+  (source, retreats, paper) = each(
+    (tour, 3, "THE TAPE GOES ROUND, [LUNCH IS AT NOON]THE LAMPS GO OUT"),
+    (fault, 1, ("*-".repeat(15) + "*").repeat(2)),
+  )
+  with_script(source, () => {
+    result = run_command("in")
+    expect result.exit_code == 0 and result.stdout.count("RETREATS") == retreats
+    expect result.stdout.ends_with("* paper\n        | {paper}\n")
   })
 }
 

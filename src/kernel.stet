@@ -1,6 +1,6 @@
 // The kernel, which gives each task one turn in every tick of the clock.
 import ./calls { Call }
-import ./locks { Lock, LockSet, Locks }
+import ./locks { Lock, LockSet, Locks, is_needed, lock_count }
 import ./machine { Changes, Memory, Program, Registers, Service, TaskId }
 
 pub type State =
@@ -31,6 +31,23 @@ pub type Kernel {
   pub readonly memory: Memory,
   pub readonly paper: List<u8> = [],  // all that the teletype has typed
   pub readonly clock: Size = 0,
+}
+  // A stopped task never holds a lock.
+  claim every owner in @locks.owners {
+    if owner is some(id) { id < @tasks.size and @tasks[id].state is not :stopped(_) }
+  }
+
+  // Each task has just the locks that its state calls for.
+  claim every id, task in @tasks {
+    every lock in 0..lock_count { (@locks.owners[lock] == id) == should_hold(task.state, lock) }
+  }
+
+spec fn should_hold(state: State, lock: Lock) -> Bool {
+  match state {
+    :stopped(_) | :ready(_) | :locking(_, none) => false
+    :locking(call, some(awaited)) => lock < awaited and is_needed(call, lock)
+    :working(call) => is_needed(call, lock)
+  }
 }
 
 pub fn Kernel.new(programs: [Program], memory: Memory) -> Kernel {
@@ -155,4 +172,35 @@ pub fn Kernel.resume(edit self, id: TaskId) {
   require id < @tasks.size
 
   if @tasks[id].state is :stopped(registers) { @tasks[id].state = :ready(registers) }
+}
+
+// Two calls never work on the same bank, or both on the teletype.
+pub proof fn working_calls_share_nothing(
+  kernel: Kernel,
+  a: TaskId,
+  b: TaskId,
+  here: Size,
+  there: Size,
+) {
+  require a < kernel.tasks.size, b < kernel.tasks.size, a != b
+
+  claim if kernel.tasks[a].state is :working(first) and kernel.tasks[b].state is :working(second) {
+    not (types(first) and types(second))
+      and not (touches(first, here) and touches(second, there) and here / 4096 == there / 4096)
+  }
+}
+
+spec fn types(call: Call) -> Bool { call.service is :print_text and call.caller.cnt > 0 }
+
+spec fn touches(call: Call, address: Int) -> Bool {
+  (call.service is not :sleep and 0 <= address - call.caller.src < call.caller.cnt)
+    or (call.service is :copy_block and 0 <= address - call.caller.dst < call.caller.cnt)
+}
+
+// A task that holds a lock is working, or is waiting for a higher one. So waits can't form a ring.
+pub proof fn waits_only_go_upward(kernel: Kernel, lock: Lock) {
+  claim if kernel.locks.owners[lock] is some(id) {
+    state = kernel.tasks[id].state
+    state is :working(_) or (state is :locking(_, some(awaited)) and awaited > lock)
+  }
 }

@@ -34,6 +34,18 @@ fn touches_bank(address: u16, count: u16, bank: Int) -> Bool {
 // Takes the locks that a call needs, as far as the first one that another task holds. Returns that
 // one, or none if the call now has them all.
 pub fn Locks.acquire(edit self, task: TaskId, call: Call) -> Lock? {
+  claim if result is some(busy) {
+    is_needed(call, busy) and @owners[busy] is some(owner) and owner != task
+  }
+
+  claim every lock in 0..lock_count {
+    if is_needed(call, lock) and lock < (result else lock_count) {
+      @owners[lock] == task and ((old @owners)[lock] is none or (old @owners)[lock] == task)
+    } else {
+      @owners[lock] == (old @owners)[lock]
+    }
+  }
+
   for lock in 0..lock_count {
     if not is_needed(call, lock) { continue }
     if @owners[lock] is some(owner) and owner != task { return lock }
@@ -44,6 +56,10 @@ pub fn Locks.acquire(edit self, task: TaskId, call: Call) -> Lock? {
 }
 
 pub fn Locks.release(edit self, task: TaskId) {
+  claim every lock in 0..lock_count {
+    @owners[lock] == if (old @owners)[lock] == task { none } else { (old @owners)[lock] }
+  }
+
   for lock in 0..lock_count {
     if @owners[lock] == task { @owners[lock] = none }
   }

@@ -3,6 +3,7 @@
 // A call leaves its caller's registers alone while it works, and only counts what it has done. On
 // the way out, all of the new registers are worked out from that one count, so they can't disagree.
 import ./machine { Memory, Registers, Service, memory_size }
+import ./meaning { burst, copied, fits, memory_after, shows_remainder, typed }
 
 pub type Call {
   pub readonly service: Service,
@@ -22,6 +23,8 @@ fn is_in_memory(service: Service, registers: Registers) -> Bool {
 // memory.
 pub fn enter(service: Service, registers: Registers) -> Call? {
   require registers.pc < u16.max_value()
+  claim (result is not none) == fits(service, registers)
+  claim if result is some(call) { call.service == service and call.retreat() == registers }
 
   if not is_in_memory(service, registers) { return none }
   Call { service, caller: Registers { ..registers, pc: registers.pc + 1 } }
@@ -31,6 +34,13 @@ pub fn Call.is_finished(self) -> Bool { @done == @caller.cnt }
 
 // Does one tick's work.
 pub fn Call.work(edit self, edit memory: Memory, edit paper: List<u8>) {
+  // It does what a new call would, if that were made with the registers that a retreat shows.
+  spec start = (old self).retreat()
+  spec units = burst(old @service, start)
+  claim @service == old @service and @caller == old @caller and @done == old @done + units
+  claim memory[..] == memory_after(@service, start, units, old memory)
+  claim paper == old paper + typed(@service, start, units, old memory)
+
   amount = min(@caller.cnt - @done, @service.rate)
   from = Int(@caller.src) + @done
   match @service {
@@ -46,12 +56,19 @@ pub fn Call.work(edit self, edit memory: Memory, edit paper: List<u8>) {
 // even if its blocks overlap.
 fn copy_upward(edit memory: Memory, from: Size, to: Size, count: Size) {
   require from + count <= memory_size, to + count <= memory_size
+  claim memory[..] == copied(old memory, from, to, count)
 
-  for i in 0..count { memory[to + i] = memory[from + i] }
+  for i in 0..count {
+    invariant memory[..] == copied(old memory, from, to, i)
+
+    memory[to + i] = memory[from + i]
+  }
 }
 
 // Returns the registers for going on after the call.
 pub fn Call.leave(self) -> Registers {
+  claim shows_remainder(@service, @caller, @done, result) and result.pc == @caller.pc
+
   Registers {
     ..@caller,
     src: if @service.uses_src { @caller.src + @done } else { @caller.src },
@@ -61,4 +78,8 @@ pub fn Call.leave(self) -> Registers {
 }
 
 // Returns the registers of a task that's about to make this call, for just the work that's left.
-pub fn Call.retreat(self) -> Registers { Registers { ..@leave(), pc: @caller.pc - 1 } }
+pub fn Call.retreat(self) -> Registers {
+  claim shows_remainder(@service, @caller, @done, result) and result.pc == @caller.pc - 1
+
+  Registers { ..@leave(), pc: @caller.pc - 1 }
+}

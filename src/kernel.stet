@@ -2,6 +2,7 @@
 import ./calls { Call }
 import ./locks { Lock, LockSet, Locks, is_needed, lock_count }
 import ./machine { Changes, Memory, Program, Registers, Service, TaskId }
+import ./meaning { burst, fits, memory_after, shows_remainder, typed }
 
 pub type State =
   | stopped(Registers)
@@ -42,6 +43,66 @@ pub type Kernel {
     every lock in 0..lock_count { (@locks.owners[lock] == id) == should_hold(task.state, lock) }
   }
 
+  // A retreat leads back to the instruction that made the call.
+  claim every task in @tasks {
+    if task.state is :locking(call, _) | :working(call) {
+      task.program.get(call.caller.pc - 1) == :call(call.service)
+    }
+  }
+
+// The registers that a task would show if it were stopped now.
+pub spec fn apparent(state: State) -> Registers {
+  match state {
+    :stopped(registers) | :ready(registers) => registers
+    :locking(call, _) | :working(call) => call.retreat()
+  }
+}
+
+// What one task's turn does, in terms of its apparent registers alone. A stop leaves those as they
+// were, so it can't change what a call goes on to do, and an edit to them has to be obeyed.
+pub spec fn is_turn(before: Kernel, id: TaskId, after: Kernel) -> Bool {
+  if id >= before.tasks.size or id >= after.tasks.size { return false }
+  (was, is_now) = (before.tasks[id].state, after.tasks[id].state)
+  (start, now) = (apparent(was), apparent(is_now))
+  if was is :stopped(_) { return is_now == was and has_same_data(before, after) }
+  some(:call(service)) =
+    before.tasks[id].program.get(start.pc) else return has_same_data(before, after)
+
+  if not fits(service, start) {
+    return is_now == :stopped(start) and has_same_data(before, after)
+  }
+
+  if is_now is :locking(_, _) {
+    return now == start and has_same_data(before, after) and has_rival(before, id)
+  }
+
+  units = burst(service, start)
+  shows_remainder(service, start, units, now)
+    and after.memory[..] == memory_after(service, start, units, before.memory)
+    and after.paper == before.paper + typed(service, start, units, before.memory)
+    and if now.cnt == 0 {
+      is_now is :ready(_) and now.pc == start.pc + 1
+    } else {
+      is_now is :working(_) and now.pc == start.pc
+    }
+}
+
+pub spec fn has_rival(kernel: Kernel, id: TaskId) -> Bool {
+  any owner in kernel.locks.owners { owner is not none and owner != id }
+}
+
+pub spec fn has_same_data(before: Kernel, after: Kernel) -> Bool {
+  after.memory == before.memory and after.paper == before.paper
+}
+
+// Whether every program, and every other task's state, is as it was.
+pub spec fn spares_others(before: Kernel, id: TaskId, after: Kernel) -> Bool {
+  after.tasks.size == before.tasks.size and every other, task in before.tasks {
+    after.tasks[other].program == task.program
+      and (other == id or after.tasks[other].state == task.state)
+  }
+}
+
 spec fn should_hold(state: State, lock: Lock) -> Bool {
   match state {
     :stopped(_) | :ready(_) | :locking(_, none) => false
@@ -66,6 +127,7 @@ pub fn Kernel.tick(edit self, edit events: List<Event>) {
 // progress even if it's stopped after every tick.
 fn Kernel.give_turn(edit self, id: TaskId, edit events: List<Event>) {
   require id < @tasks.size
+  claim is_turn(old self, id, self) and spares_others(old self, id, self)
 
   @execute(id, edit events)
   @take_locks(id, edit events)
@@ -139,6 +201,8 @@ fn Kernel.work(edit self, id: TaskId, edit events: List<Event>) {
 // Stops a task at once. If it was in a call, the call retreats, and this returns how it ended.
 pub fn Kernel.stop(edit self, id: TaskId) -> Exit? {
   require id < @tasks.size
+  claim @tasks[id].state == :stopped(apparent((old @tasks)[id].state))
+  claim has_same_data(old self, self) and spares_others(old self, id, self)
 
   match @tasks[id].state {
     :stopped(registers) | :ready(registers) => {
@@ -163,6 +227,8 @@ pub fn Kernel.registers(self, id: TaskId) -> Registers? {
 
 pub fn Kernel.alter(edit self, id: TaskId, changes: Changes) {
   require id < @tasks.size, @tasks[id].state is :stopped(_)
+  claim @tasks[id].state == :stopped(apparent((old @tasks)[id].state).changed(changes))
+  claim has_same_data(old self, self) and spares_others(old self, id, self)
 
   if edit @tasks[id].state is :stopped(registers) { registers = registers.changed(changes) }
 }
@@ -170,6 +236,9 @@ pub fn Kernel.alter(edit self, id: TaskId, changes: Changes) {
 // There's no call to pick up again. The task just runs the instruction at pc.
 pub fn Kernel.resume(edit self, id: TaskId) {
   require id < @tasks.size
+  claim @tasks[id].state is not :stopped(_)
+  claim apparent(@tasks[id].state) == apparent((old @tasks)[id].state)
+  claim has_same_data(old self, self) and spares_others(old self, id, self)
 
   if @tasks[id].state is :stopped(registers) { @tasks[id].state = :ready(registers) }
 }

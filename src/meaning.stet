@@ -1,0 +1,48 @@
+// What the system calls mean, for the claims to refer to. None of this runs, and it knows nothing
+// of locks, ticks or retreats.
+import ./machine { Registers, Service }
+
+// Memory after `count` bytes have each been copied once, lowest first.
+pub spec fn copied(memory: [u8], from: Int, to: Int, count: Int) -> [u8] {
+  claim result.size == memory.size
+
+  if count <= 0 { return memory }
+  before = copied(memory, from, to, count - 1)
+  (source, target) = (from + count - 1, to + count - 1)
+  if not (0 <= source < memory.size and 0 <= target < memory.size) { return before }
+  before[..target] + [before[source]] + before[target + 1..]
+}
+
+// Memory after the first `done` units of a call that's made with these registers.
+pub spec fn memory_after(service: Service, start: Registers, done: Int, memory: [u8]) -> [u8] {
+  if service is :copy_block { copied(memory, start.src, start.dst, done) } else { memory }
+}
+
+// What those units type.
+pub spec fn typed(service: Service, start: Registers, done: Int, memory: [u8]) -> [u8] {
+  end = start.src + done
+  if service is :print_text and start.src <= end <= memory.size {
+    memory[start.src..end]
+  } else {
+    []
+  }
+}
+
+// Whether `now` has the arguments for just what's left after those units. It says nothing of pc.
+pub spec fn shows_remainder(service: Service, start: Registers, done: Int, now: Registers) -> Bool {
+  now.cnt == start.cnt - done
+    and now.src == start.src + (if service is :sleep { 0 } else { done })
+    and now.dst == start.dst + (if service is :copy_block { done } else { 0 })
+    and now.acc == start.acc
+}
+
+// Whether a call's blocks are inside the machine's 32 KiB.
+pub spec fn fits(service: Service, start: Registers) -> Bool {
+  (service is :sleep or start.src + start.cnt <= 32768)
+    and (service is not :copy_block or start.dst + start.cnt <= 32768)
+}
+
+// The units that a call does in one tick.
+pub spec fn burst(service: Service, start: Registers) -> Int {
+  min(Int(start.cnt), if service is :copy_block { 8 } else { 1 })
+}

@@ -119,6 +119,15 @@ pub fn Kernel.new(programs: [Program], memory: Memory) -> Kernel {
 pub fn Kernel.is_idle(self) -> Bool { @tasks.all(task => task.state is :stopped(_)) }
 
 pub fn Kernel.tick(edit self, edit events: List<Event>) {
+  // Time does nothing to a stopped task.
+  claim @tasks.size == old @tasks.size
+  claim every id, task in old @tasks {
+    @tasks[id].program == task.program
+      and (task.state is not :stopped(_) or @tasks[id].state == task.state)
+  }
+
+  claim if @tasks.size == 1 { is_turn(old self, 0, self) }
+
   @clock += 1
   for id in 0..@tasks.size { @give_turn(id, edit events) }
 }
@@ -221,6 +230,8 @@ pub fn Kernel.stop(edit self, id: TaskId) -> Exit? {
 // Only a stopped task has registers to show.
 pub fn Kernel.registers(self, id: TaskId) -> Registers? {
   require id < @tasks.size
+  claim (result is not none) == (@tasks[id].state is :stopped(_))
+  claim if result is some(shown) { shown == apparent(@tasks[id].state) }
 
   if @tasks[id].state is :stopped(registers) { registers } else { none }
 }

@@ -33,6 +33,11 @@ pub data Changes {
 }
 
 pub fn Registers.changed(self, changes: Changes) -> Registers {
+  claim is_new_or_kept(result.pc, changes.pc, @pc) and is_new_or_kept(result.acc, changes.acc, @acc)
+  claim is_new_or_kept(result.src, changes.src, @src)
+  claim is_new_or_kept(result.dst, changes.dst, @dst)
+  claim is_new_or_kept(result.cnt, changes.cnt, @cnt)
+
   Registers {
     pc: changes.pc else @pc,
     src: changes.src else @src,
@@ -40,6 +45,10 @@ pub fn Registers.changed(self, changes: Changes) -> Registers {
     cnt: changes.cnt else @cnt,
     acc: changes.acc else @acc,
   }
+}
+
+spec fn is_new_or_kept(value: u16, change: u16?, before: u16) -> Bool {
+  change == value or (change is none and value == before)
 }
 
 pub type Instruction =

@@ -46,3 +46,17 @@ pub spec fn fits(service: Service, start: Registers) -> Bool {
 pub spec fn burst(service: Service, start: Registers) -> Int {
   min(Int(start.cnt), if service is :copy_block { 8 } else { 1 })
 }
+
+// If its blocks don't overlap, a copy puts each source byte in its place, and changes nothing else.
+pub proof fn a_copy_is_faithful(memory: [u8], from: Size, to: Size, count: Size, address: Size) {
+  require from + count <= memory.size, to + count <= memory.size, address < memory.size
+  require from + count <= to or to + count <= from
+
+  claim copied(memory, from, to, count)[address]
+    == if to <= address < to + count { memory[from + address - to] } else { memory[address] }
+
+  if count > 0 {
+    a_copy_is_faithful(memory, from, to, count - 1, address)
+    a_copy_is_faithful(memory, from, to, count - 1, from + count - 1)
+  }
+}

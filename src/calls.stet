@@ -58,11 +58,7 @@ fn copy_upward(edit memory: Memory, from: Size, to: Size, count: Size) {
   require from + count <= memory_size, to + count <= memory_size
   claim memory[..] == copied(old memory, from, to, count)
 
-  for i in 0..count {
-    invariant memory[..] == copied(old memory, from, to, i)
-
-    memory[to + i] = memory[from + i]
-  }
+  for i in 0..count { memory[to + i] = memory[from + i] }
 }
 
 // Returns the registers for going on after the call.

@@ -19,6 +19,7 @@ pub fn run_with_stops(edit kernel: Kernel, service: Service, start: Registers, s
 
   var events = List<Event>()
   for ticks, count in stops {
+    // Memory, paper and registers always stand where an undisturbed call would have them.
     invariant is_under_way(old kernel, service, start, units_in(service, start, ticks), kernel)
 
     for _ in 0..count {

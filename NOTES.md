@@ -17,3 +17,23 @@
 4. If I edit a stopped task's registers, the resumed call obeys the new values.
 5. Stopping, altering or resuming one task changes no other task, and no byte of memory or paper.
 6. Two calls never work on the same bank or on the teletype at once, and calls never deadlock.
+
+## Other rules
+- Tasks take their turns in the script's order. A call traps, locks and starts work in one turn, so
+  a restart costs no time. A call with `cnt=0` takes one tick and no locks.
+- A call takes the teletype's lock first, then its banks' in rising order, and keeps those that it
+  has while it waits for the next.
+- A retreat lets other calls in, so their text can land in the middle of a print, and they can change
+  bytes that a copy has yet to read.
+- A call whose address plus count is past the end of memory faults before it moves anything. Its task
+  stops at the call, and can be mended and resumed. A fault doesn't change the exit code.
+- A call that returns leaves `cnt` at 0, and its addresses just past its blocks.
+- A task that has halted is simply stopped. It halts again if it's resumed with the same `pc`.
+- The clock stands still while no task is running.
+- Nothing runs until the operator says `run`, and nothing runs after the last command. `run` with no
+  count never ends if a task loops forever.
+- What a print typed appears in the transcript when it returns or retreats. `paper` shows it sooner.
+- Memory starts as zeros. Where texts overlap, the later one wins.
+- A task has at most 65,535 instructions, since `pc` has 16 bits.
+- A script is UTF-8, and nothing runs if it has a mistake. At the console, a mistake is reported and
+  the session goes on.

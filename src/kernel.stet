@@ -2,7 +2,7 @@
 import ./calls { Call }
 import ./locks { Lock, LockSet, Locks, is_needed, lock_count }
 import ./machine { Changes, Memory, Program, Registers, Service, TaskId }
-import ./meaning { burst, fits, memory_after, shows_remainder, typed }
+import ./meaning { burst, fits, memory_after, shows_remainder, stepped, typed }
 
 pub type State =
   | stopped(Registers)
@@ -63,15 +63,25 @@ pub spec fn apparent(state: State) -> Registers {
 pub spec fn is_turn(before: Kernel, id: TaskId, after: Kernel) -> Bool {
   if id >= before.tasks.size or id >= after.tasks.size { return false }
   (was, is_now) = (before.tasks[id].state, after.tasks[id].state)
-  (start, now) = (apparent(was), apparent(is_now))
+  (program, start) = (before.tasks[id].program, apparent(was))
   if was is :stopped(_) { return is_now == was and has_same_data(before, after) }
-  some(:call(service)) =
-    before.tasks[id].program.get(start.pc) else return has_same_data(before, after)
 
-  if not fits(service, start) {
-    return is_now == :stopped(start) and has_same_data(before, after)
+  match program.get(start.pc) {
+    some(:set(_)) | some(:count_down(_)) => {
+      is_now == :ready(stepped(program, start)) and has_same_data(before, after)
+    }
+    some(:call(service)) if fits(service, start) => is_turn_in_call(before, id, service, after)
+    some(:call(_)) | some(:halt) | none => {
+      is_now == :stopped(start) and has_same_data(before, after)
+    }
   }
+}
 
+spec fn is_turn_in_call(before: Kernel, id: TaskId, service: Service, after: Kernel) -> Bool {
+  require id < before.tasks.size, id < after.tasks.size
+
+  is_now = after.tasks[id].state
+  (start, now) = (apparent(before.tasks[id].state), apparent(is_now))
   if is_now is :locking(_, _) {
     return now == start and has_same_data(before, after) and has_rival(before, id)
   }

@@ -1,6 +1,34 @@
-// What the system calls mean, for the claims to refer to. None of this runs, and it knows nothing
-// of locks, ticks or retreats.
-import ./machine { Registers, Service }
+// What the instructions and system calls mean, for the claims to refer to. None of this runs, and
+// it knows nothing of who holds a lock, or of retreats.
+import ./machine { Program, Registers, Service }
+
+// The registers after a turn that isn't spent waiting. A halt or a fault leaves them as they were.
+pub spec fn stepped(program: Program, start: Registers) -> Registers {
+  match program.get(start.pc) {
+    some(:set(changes)) => Registers {
+      pc: changes.pc else (start.pc + 1),
+      src: changes.src else start.src,
+      dst: changes.dst else start.dst,
+      cnt: changes.cnt else start.cnt,
+      acc: changes.acc else start.acc,
+    }
+    some(:count_down(target)) => {
+      left = max(start.acc - 1, 0)
+      Registers { ..start, pc: if left > 0 { target } else { start.pc + 1 }, acc: left }
+    }
+    some(:call(service)) if fits(service, start) => {
+      units = u16(burst(service, start))
+      Registers {
+        ..start,
+        pc: if units == start.cnt { start.pc + 1 } else { start.pc },
+        src: if service is :sleep { start.src } else { start.src + units },
+        dst: if service is :copy_block { start.dst + units } else { start.dst },
+        cnt: start.cnt - units,
+      }
+    }
+    some(:call(_)) | some(:halt) | none => start
+  }
+}
 
 // Memory after `count` bytes have each been copied once, lowest first.
 pub spec fn copied(memory: [u8], from: Int, to: Int, count: Int) -> [u8] {

@@ -2,7 +2,7 @@
 import ./calls { Call }
 import ./locks { Lock, LockSet, Locks, is_needed, lock_count }
 import ./machine { Changes, Memory, Program, Registers, Service, TaskId }
-import ./meaning { burst, fits, memory_after, shows_remainder, stepped, typed }
+import ./meaning { burst, fits, memory_after, needs, shows_remainder, stepped, typed }
 
 pub type State =
   | stopped(Registers)
@@ -50,6 +50,13 @@ pub type Kernel {
     }
   }
 
+  // A call does nothing until it has its locks, and only waits for one that it needs.
+  claim every task in @tasks {
+    if task.state is :locking(call, awaited) {
+      call.done == 0 and if awaited is some(lock) { is_needed(call, lock) }
+    }
+  }
+
 // The registers that a task would show if it were stopped now.
 pub spec fn apparent(state: State) -> Registers {
   match state {
@@ -58,8 +65,9 @@ pub spec fn apparent(state: State) -> Registers {
   }
 }
 
-// What one task's turn does, in terms of its apparent registers alone. A stop leaves those as they
-// were, so it can't change what a call goes on to do, and an edit to them has to be obeyed.
+// What one task's turn does, in terms of its apparent registers and the others' locks alone. A stop
+// leaves those registers as they were, so it can't change what a call goes on to do, and an edit to
+// them has to be obeyed.
 pub spec fn is_turn(before: Kernel, id: TaskId, after: Kernel) -> Bool {
   if id >= before.tasks.size or id >= after.tasks.size { return false }
   (was, is_now) = (before.tasks[id].state, after.tasks[id].state)
@@ -82,8 +90,13 @@ spec fn is_turn_in_call(before: Kernel, id: TaskId, service: Service, after: Ker
 
   is_now = after.tasks[id].state
   (start, now) = (apparent(before.tasks[id].state), apparent(is_now))
-  if is_now is :locking(_, _) {
-    return now == start and has_same_data(before, after) and has_rival(before, id)
+
+  // It waits if another task holds a lock that it needs, and only then.
+  if any lock in 0..lock_count { is_in_the_way(before, id, service, start, lock) } {
+    return is_now is :locking(_, some(awaited))
+      and is_in_the_way(before, id, service, start, awaited)
+      and now == start
+      and has_same_data(before, after)
   }
 
   units = burst(service, start)
@@ -97,8 +110,14 @@ spec fn is_turn_in_call(before: Kernel, id: TaskId, service: Service, after: Ker
     }
 }
 
-pub spec fn has_rival(kernel: Kernel, id: TaskId) -> Bool {
-  any owner in kernel.locks.owners { owner is not none and owner != id }
+pub spec fn is_in_the_way(
+  kernel: Kernel,
+  id: TaskId,
+  service: Service,
+  start: Registers,
+  lock: Lock,
+) -> Bool {
+  needs(service, start, lock) and kernel.locks.owners[lock] is some(owner) and owner != id
 }
 
 pub spec fn has_same_data(before: Kernel, after: Kernel) -> Bool {

@@ -1,6 +1,7 @@
 // The kernel's locks: one for the teletype, and one for each bank of memory.
 import ./calls { Call }
 import ./machine { TaskId, memory_size }
+import ./meaning { needs }
 
 pub const bank_size = 0x1000
 pub const lock_count = 1 + memory_size / bank_size
@@ -18,6 +19,8 @@ pub fn Locks.new() -> Locks { Locks { owners: [none; lock_count] } }
 
 // A call needs the lock of everything that it will touch between its trap and its return.
 pub fn is_needed(call: Call, lock: Lock) -> Bool {
+  claim result == needs(call.service, call.caller, lock)
+
   Call { service, caller, .. } = call
   if caller.cnt == 0 { return false }
   if lock == teletype { return service is :print_text }

@@ -70,6 +70,19 @@ pub spec fn fits(service: Service, start: Registers) -> Bool {
     and (service is not :copy_block or start.dst + start.cnt <= 32768)
 }
 
+// Whether a call needs a lock: 0 for the teletype, or n + 1 for the nth 4 KiB of memory.
+pub spec fn needs(service: Service, start: Registers, lock: Int) -> Bool {
+  if start.cnt == 0 or service is :sleep { return false }
+  if lock == 0 { return service is :print_text }
+
+  spans(start.src, start.cnt, lock - 1)
+    or (service is :copy_block and spans(start.dst, start.cnt, lock - 1))
+}
+
+spec fn spans(address: Int, count: Int, bank: Int) -> Bool {
+  address / 4096 <= bank <= (address + count - 1) / 4096
+}
+
 // The units that a call does in one tick.
 pub spec fn burst(service: Service, start: Registers) -> Int {
   min(Int(start.cnt), if service is :copy_block { 8 } else { 1 })

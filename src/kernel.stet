@@ -120,6 +120,18 @@ pub spec fn is_in_the_way(
   needs(service, start, lock) and kernel.locks.owners[lock] is some(owner) and owner != id
 }
 
+// Whether the first `count` tasks have had one turn each, in order, and nothing else has happened.
+pub spec fn is_round(before: Kernel, count: Size, after: Kernel) -> Bool {
+  if count == 0 {
+    return after.tasks == before.tasks and has_same_data(before, after)
+  }
+
+  id = count - 1
+  any middle: Kernel {
+    is_round(before, id, middle) and is_turn(middle, id, after) and spares_others(middle, id, after)
+  }
+}
+
 pub spec fn has_same_data(before: Kernel, after: Kernel) -> Bool {
   after.memory == before.memory and after.paper == before.paper
 }
@@ -141,6 +153,11 @@ spec fn should_hold(state: State, lock: Lock) -> Bool {
 }
 
 pub fn Kernel.new(programs: [Program], memory: Memory) -> Kernel {
+  claim result.memory == memory and result.paper.is_empty() and result.clock == 0
+  claim result.tasks.size == programs.size and every id, task in result.tasks {
+    task.program == programs[id] and task.state == :ready(Registers {})
+  }
+
   tasks = programs.map(program => Task { program, state: :ready(Registers {}) })
   Kernel { tasks, locks: Locks.new(), memory }
 }
@@ -148,6 +165,8 @@ pub fn Kernel.new(programs: [Program], memory: Memory) -> Kernel {
 pub fn Kernel.is_idle(self) -> Bool { @tasks.all(task => task.state is :stopped(_)) }
 
 pub fn Kernel.tick(edit self, edit events: List<Event>) {
+  claim is_round(old self, @tasks.size, self) and @clock == old @clock + 1
+
   // Time does nothing to a stopped task.
   claim @tasks.size == old @tasks.size
   claim every id, task in old @tasks {
@@ -158,7 +177,11 @@ pub fn Kernel.tick(edit self, edit events: List<Event>) {
   claim if @tasks.size == 1 { is_turn(old self, 0, self) }
 
   @clock += 1
-  for id in 0..@tasks.size { @give_turn(id, edit events) }
+  for id in 0..@tasks.size {
+    invariant is_round(old self, id, self)
+
+    @give_turn(id, edit events)
+  }
 }
 
 // A call can trap, lock and work in a single turn. So restarting one costs no time, and it makes

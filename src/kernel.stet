@@ -57,6 +57,11 @@ pub type Kernel {
     }
   }
 
+  // A call returns in the turn that moves its last unit.
+  claim every task in @tasks {
+    if task.state is :working(call) { call.done == 0 or not call.is_finished() }
+  }
+
 // The registers that a task would show if it were stopped now.
 pub spec fn apparent(state: State) -> Registers {
   match state {

@@ -3,6 +3,7 @@
 import ./kernel { Event, Kernel, apparent }
 import ./machine { Registers, Service }
 import ./meaning { copied, fits, memory_after, shows_remainder, typed }
+import ./moves { units_in }
 
 // Runs a lone task's call for as many ticks as `stops` has items, or until it returns. Before each
 // tick, the task is stopped and resumed as many times as that item says.
@@ -35,10 +36,6 @@ pub fn run_with_stops(edit kernel: Kernel, service: Service, start: Registers, s
     kernel.tick(edit events)
     if kernel.tasks[0].state is :ready(_) { return }
   }
-}
-
-spec fn units_in(service: Service, start: Registers, ticks: Int) -> Int {
-  min(Int(start.cnt), if service is :copy_block { 8 * ticks } else { ticks })
 }
 
 spec fn is_under_way(

@@ -95,6 +95,23 @@ pub proof fn a_call_moves_each_byte_once(
   }
 }
 
+// A task's later turns go on from where its earlier ones left off. So the lemma above covers each
+// of its calls, and not just the first.
+pub proof fn turns_join(
+  task: TaskId,
+  program: Program,
+  start: Registers,
+  earlier: Size,
+  later: Size,
+) {
+  spec middle = registers_alone(program, start, earlier)
+  claim registers_alone(program, start, earlier + later) == registers_alone(program, middle, later)
+  claim moves_alone(task, program, start, earlier + later)
+    == moves_alone(task, program, start, earlier) + moves_alone(task, program, middle, later)
+
+  if later > 0 { turns_join(task, program, start, earlier, later - 1) }
+}
+
 // The moves that are done, and then those of a call for the remainder, are those of one call.
 proof fn moves_join(
   task: TaskId,

@@ -322,16 +322,52 @@ pub proof fn working_calls_share_nothing(
   require a < kernel.tasks.size, b < kernel.tasks.size, a != b
 
   claim if kernel.tasks[a].state is :working(first) and kernel.tasks[b].state is :working(second) {
-    not (types(first) and types(second))
-      and not (touches(first, here) and touches(second, there) and here / 4096 == there / 4096)
+    not clash(first.service, first.caller, here, second.service, second.caller, there)
   }
 }
 
-spec fn types(call: Call) -> Bool { call.service is :print_text and call.caller.cnt > 0 }
+// A short call traps, works and returns in one turn, so the lemma above never sees it working. This
+// covers those too: no call gets on in a bank that another is working in, or at its teletype.
+pub proof fn a_turn_keeps_clear_of_working_calls(
+  before: Kernel,
+  id: TaskId,
+  after: Kernel,
+  other: TaskId,
+  here: Size,
+  there: Size,
+) {
+  require is_turn(before, id, after), other < before.tasks.size, other != id
 
-spec fn touches(call: Call, address: Int) -> Bool {
-  (call.service is not :sleep and 0 <= address - call.caller.src < call.caller.cnt)
-    or (call.service is :copy_block and 0 <= address - call.caller.dst < call.caller.cnt)
+  spec start = apparent(before.tasks[id].state)
+  claim if before.tasks[other].state is :working(call)
+      and before.tasks[id].program.get(start.pc) is some(:call(service))
+      and clash(service, start, here, call.service, call.caller, there) {
+    has_same_data(before, after) and apparent(after.tasks[id].state) == start
+  }
+}
+
+// Whether two calls both type, or one touches `here` and the other `there`, in the same bank.
+spec fn clash(
+  first: Service,
+  first_start: Registers,
+  here: Size,
+  second: Service,
+  second_start: Registers,
+  there: Size,
+) -> Bool {
+  (types(first, first_start) and types(second, second_start))
+    or (touches(first, first_start, here)
+      and touches(second, second_start, there)
+      and here / 4096 == there / 4096)
+}
+
+spec fn types(service: Service, start: Registers) -> Bool {
+  service is :print_text and start.cnt > 0
+}
+
+spec fn touches(service: Service, start: Registers, address: Int) -> Bool {
+  (service is not :sleep and 0 <= address - start.src < start.cnt)
+    or (service is :copy_block and 0 <= address - start.dst < start.cnt)
 }
 
 // A task that holds a lock is working, or is waiting for a higher one. So waits can't form a ring.

@@ -149,6 +149,10 @@ pub spec fn spares_others(before: Kernel, id: TaskId, after: Kernel) -> Bool {
   }
 }
 
+pub spec fn changes_only_task(before: Kernel, id: TaskId, after: Kernel) -> Bool {
+  has_same_data(before, after) and spares_others(before, id, after) and after.clock == before.clock
+}
+
 spec fn should_hold(state: State, lock: Lock) -> Bool {
   match state {
     :stopped(_) | :ready(_) | :locking(_, none) => false
@@ -268,7 +272,16 @@ fn Kernel.work(edit self, id: TaskId, edit events: List<Event>) {
 pub fn Kernel.stop(edit self, id: TaskId) -> Exit? {
   require id < @tasks.size
   claim @tasks[id].state == :stopped(apparent((old @tasks)[id].state))
-  claim has_same_data(old self, self) and spares_others(old self, id, self)
+  claim changes_only_task(old self, id, self)
+
+  // The transcript is told of every retreat, and of just the locks that it freed.
+  claim match (old @tasks)[id].state {
+    :stopped(_) | :ready(_) => result is none
+    :locking(call, _) | :working(call) => result is some(exit)
+      and exit.call == call
+      and exit.paper_end == @paper.size
+      and every lock in 0..lock_count { exit.released[lock] == ((old @locks).owners[lock] == id) }
+  }
 
   match @tasks[id].state {
     :stopped(registers) | :ready(registers) => {
@@ -296,7 +309,7 @@ pub fn Kernel.registers(self, id: TaskId) -> Registers? {
 pub fn Kernel.alter(edit self, id: TaskId, changes: Changes) {
   require id < @tasks.size, @tasks[id].state is :stopped(_)
   claim @tasks[id].state == :stopped(apparent((old @tasks)[id].state).changed(changes))
-  claim has_same_data(old self, self) and spares_others(old self, id, self)
+  claim changes_only_task(old self, id, self)
 
   if edit @tasks[id].state is :stopped(registers) { registers = registers.changed(changes) }
 }
@@ -306,7 +319,7 @@ pub fn Kernel.resume(edit self, id: TaskId) {
   require id < @tasks.size
   claim @tasks[id].state is not :stopped(_)
   claim apparent(@tasks[id].state) == apparent((old @tasks)[id].state)
-  claim has_same_data(old self, self) and spares_others(old self, id, self)
+  claim changes_only_task(old self, id, self)
 
   if @tasks[id].state is :stopped(registers) { @tasks[id].state = :ready(registers) }
 }

@@ -1,7 +1,7 @@
 // Carries out the operator's commands on a kernel, and writes the transcript.
 import ./assembler { Setup }
 import ./commands { Command }
-import ./kernel { Event, Kernel }
+import ./kernel { Event, Kernel, apparent, changes_only_task, is_round }
 import ./machine { Changes, Registers, TaskId }
 import ./transcript { Transcript, register_text }
 
@@ -11,7 +11,58 @@ pub type Session { kernel: Kernel, transcript: Transcript }
 const print_size = 1 << 16
 const print_interval = 1 << 12
 
+// What a command does to the kernel.
+spec fn is_obeyed(before: Kernel, command: Command, after: Kernel) -> Bool {
+  match command {
+    :run(limit) => {
+      ticks = after.clock - before.clock
+      is_run(before, ticks, after)
+        and (ticks == limit or is_all_stopped(after))
+        and if limit is some(most) and most >= 0 { ticks <= most }
+    }
+    :stop(id) => is_handled(before, id, Changes {}, after) and is_stopped(after, id)
+    :resume(id) => is_handled(before, id, Changes {}, after) and not is_stopped(after, id)
+    :show(id) => {
+      is_handled(before, id, Changes {}, after) and is_stopped(after, id) == is_stopped(before, id)
+    }
+    :set(id, changes) => {
+      is_handled(before, id, changes, after) and is_stopped(after, id) == is_stopped(before, id)
+    }
+    :dump(_) | :locks | :paper => after == before
+  }
+}
+
+// Whether just that many ticks have passed, each with some task running.
+spec fn is_run(before: Kernel, ticks: Int, after: Kernel) -> Bool {
+  if ticks <= 0 { return after == before }
+
+  any middle: Kernel {
+    is_run(before, ticks - 1, middle)
+      and not is_all_stopped(middle)
+      and is_round(middle, middle.tasks.size, after)
+  }
+}
+
+// Whether one task's registers have just these changes, and all but that task is as it was.
+spec fn is_handled(before: Kernel, id: TaskId, changes: Changes, after: Kernel) -> Bool {
+  id < before.tasks.size
+    and changes_only_task(before, id, after)
+    and apparent(after.tasks[id].state) == apparent(before.tasks[id].state).changed(changes)
+}
+
+spec fn is_stopped(kernel: Kernel, id: TaskId) -> Bool {
+  id < kernel.tasks.size and kernel.tasks[id].state is :stopped(_)
+}
+
+spec fn is_all_stopped(kernel: Kernel) -> Bool {
+  every task in kernel.tasks { task.state is :stopped(_) }
+}
+
 pub fn Session.new(setup: Setup) -> Session {
+  claim result.kernel.memory == setup.memory
+  claim result.kernel.tasks.size == setup.tasks.size
+    and every id, task in result.kernel.tasks { task.program == setup.tasks[id].program }
+
   Session {
     kernel: Kernel.new(setup.tasks.map(task => task.program), setup.memory),
     transcript: Transcript.new(setup.tasks.map(task => task.name)),
@@ -21,6 +72,8 @@ pub fn Session.new(setup: Setup) -> Session {
 pub fn Session.echo(edit self, words: Str) { @transcript.pending.add("* {words}\n") }
 
 pub fn Session.obey<E>(edit self, command: Command, print: fn(Str) fails E) {
+  claim if succeeds { is_obeyed(old @kernel, command, @kernel) }
+
   match command {
     :run(ticks) => @run(ticks, print)
     :stop(id) => {
@@ -46,8 +99,14 @@ fn Session.flush<E>(edit self, print: fn(Str) fails E) {
 }
 
 fn Session.run<E>(edit self, ticks: Int?, print: fn(Str) fails E) {
+  claim if succeeds { is_obeyed(old @kernel, :run(ticks), @kernel) }
+
   var events = List<Event>(), elapsed = 0
   while not @kernel.is_idle() {
+    invariant elapsed >= 0 and @kernel.clock == (old @kernel).clock + elapsed
+    invariant is_run(old @kernel, elapsed, @kernel)
+    invariant if ticks is some(most) and most >= 0 { elapsed <= most }
+
     if elapsed == ticks { return }
     @kernel.tick(edit events)
     elapsed += 1

@@ -198,6 +198,7 @@ pub fn Kernel.tick(edit self, edit events: List<Event>) {
 fn Kernel.give_turn(edit self, id: TaskId, edit events: List<Event>) {
   require id < @tasks.size
   claim is_turn(old self, id, self) and spares_others(old self, id, self)
+  claim never panics
 
   @execute(id, edit events)
   @take_locks(id, edit events)
@@ -220,6 +221,8 @@ fn Kernel.execute(edit self, id: TaskId, edit events: List<Event>) {
 }
 
 fn counted_down(registers: Registers, target: u16) -> Registers {
+  require registers.pc < u16.max_value()
+
   if registers.acc > 1 {
     Registers { ..registers, pc: target, acc: registers.acc - 1 }
   } else {
@@ -229,6 +232,8 @@ fn counted_down(registers: Registers, target: u16) -> Registers {
 
 // A fault is just another clean stop: the operator can mend the registers and resume the call.
 fn trap(id: TaskId, service: Service, registers: Registers, edit events: List<Event>) -> State {
+  require registers.pc < u16.max_value()
+
   call = calls.enter(service, registers) else {
     events.push(Event { task: id, kind: :faulted(service, registers) })
     return :stopped(registers)
@@ -273,6 +278,7 @@ pub fn Kernel.stop(edit self, id: TaskId) -> Exit? {
   require id < @tasks.size
   claim @tasks[id].state == :stopped(apparent((old @tasks)[id].state))
   claim changes_only_task(old self, id, self)
+  claim never panics
 
   // The transcript is told of every retreat, and of just the locks that it freed.
   claim match (old @tasks)[id].state {
@@ -310,6 +316,7 @@ pub fn Kernel.alter(edit self, id: TaskId, changes: Changes) {
   require id < @tasks.size, @tasks[id].state is :stopped(_)
   claim @tasks[id].state == :stopped(apparent((old @tasks)[id].state).changed(changes))
   claim changes_only_task(old self, id, self)
+  claim never panics
 
   if edit @tasks[id].state is :stopped(registers) { registers = registers.changed(changes) }
 }
@@ -320,6 +327,7 @@ pub fn Kernel.resume(edit self, id: TaskId) {
   claim @tasks[id].state is not :stopped(_)
   claim apparent(@tasks[id].state) == apparent((old @tasks)[id].state)
   claim changes_only_task(old self, id, self)
+  claim never panics
 
   if @tasks[id].state is :stopped(registers) { @tasks[id].state = :ready(registers) }
 }

@@ -30,6 +30,8 @@ pub fn is_needed(call: Call, lock: Lock) -> Bool {
 }
 
 fn touches_bank(address: u16, count: u16, bank: Int) -> Bool {
+  require 0 <= bank < memory_size / bank_size
+
   start = bank * bank_size
   address < start + bank_size and start < Int(address) + count
 }

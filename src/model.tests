@@ -2,7 +2,7 @@
 import ./drawn { Count, Piece, Place, Small, Who, instructions }
 import ./kernel { Event, Kernel }
 import ./machine { Changes, Memory, Program }
-import ./plain { PlainMachine, PlainTask, apply }
+import ./plain { PlainMachine, PlainTask }
 
 type Step =
   | run(Small)
@@ -24,15 +24,14 @@ fn Pair.run(edit self, ticks: Int) {
   var events = List<Event>()
   for _ in 0..ticks {
     @real.tick(edit events)
-    for id in 0..@plain.tasks.size { @plain.turn(id) }
+    @plain.tick()
     @expect_agreement()
   }
 }
 
 fn Pair.stop(edit self, id: Who) {
   _ = @real.stop(id)
-  @plain.tasks[id].is_stopped = true
-  @plain.tasks[id].held.clear()
+  @plain.stop(id)
   @expect_agreement()
 }
 
@@ -68,7 +67,7 @@ test "three tasks and an operator agree with the plain machine" (
         changes = Changes { pc, src: src?.address, dst: dst?.address, cnt }
         pair.stop(id)
         pair.real.alter(id, changes)
-        apply(edit pair.plain.tasks[id].registers, changes)
+        pair.plain.alter(id, changes)
         pair.resume(id)
       }
     }

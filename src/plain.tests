@@ -1,18 +1,36 @@
 // A plain machine that has nothing to retreat from: it changes a task's registers after every byte,
-// and leaves pc at a call until the call is over. It calls none of the program's code.
+// and leaves pc at a call until the call is over. It writes a transcript of its own, from the bytes
+// that it counted as it moved them. It calls none of the program's code.
 import ./machine { Changes, Memory, Program, Registers, Service }
 
 pub data PlainTask {
   program: Program,
   registers: Registers = Registers {},
   is_stopped: Bool = false,
-  wanted: List<Int> = [],  // the locks that its call has yet to take
+  call: PlainCall? = none,
   held: List<Int> = [],
 }
 
-pub data PlainMachine { tasks: List<PlainTask>, memory: Memory, paper: List<u8> = [] }
+pub data PlainCall {
+  service: Service,
+  start: Registers,
+  wanted: List<Int>,  // the locks that it has yet to take
+  awaited: Int? = none,
+  moved: Int = 0,
+  typed: List<u8> = [],
+}
 
-pub fn apply(edit registers: Registers, changes: Changes) {
+pub data PlainMachine {
+  tasks: List<PlainTask>,
+  memory: Memory,
+  paper: List<u8> = [],
+  clock: Int = 0,
+  transcript: Text = "",
+}
+
+pub const names: List<Text> = ["al", "beatrix", "cy"]
+
+fn apply(edit registers: Registers, changes: Changes) {
   if changes.pc is some(value) { registers.pc = value }
   if changes.src is some(value) { registers.src = value }
   if changes.dst is some(value) { registers.dst = value }
@@ -41,11 +59,19 @@ fn locks_for(service: Service, registers: Registers) -> List<Int>? {
   wanted.sorted()
 }
 
-pub fn PlainMachine.turn(edit self, id: Int) {
+pub fn PlainMachine.tick(edit self) {
+  @clock += 1
+  for id in 0..@tasks.size { @turn(id) }
+}
+
+fn PlainMachine.turn(edit self, id: Int) {
   edit task = @tasks[id]
   if task.is_stopped { return }
   match task.program.get(task.registers.pc) {
-    some(:halt) | none => task.is_stopped = true
+    some(:halt) | none => {
+      task.is_stopped = true
+      @say(id, "halts at pc={@tasks[id].registers.pc}")
+    }
     some(:set(changes)) => {
       task.registers.pc += 1
       apply(edit task.registers, changes)
@@ -59,35 +85,138 @@ pub fn PlainMachine.turn(edit self, id: Int) {
 }
 
 fn PlainMachine.turn_in_call(edit self, id: Int, service: Service) {
-  taken = @tasks.flat_map(task => task.held)
-  edit task = @tasks[id]
-  if task.held.is_empty() {
-    task.wanted = locks_for(service, task.registers) else {
-      task.is_stopped = true
-      return
+  var call = @tasks[id].call.take() else @begin_call(id, service) else return
+  if @take_locks(id, edit call) {
+    @move_bytes(id, edit call)
+    if @tasks[id].registers.cnt == 0 {
+      @tasks[id].registers.pc += 1
+      @say(id, "returns from {mnemonic(service)}")
+      return @end_call(id, call)
     }
   }
 
-  while not task.wanted.is_empty() {
-    if taken.has(task.wanted[0]) { return }
-    task.held.push(task.wanted.remove(0))
+  @tasks[id].call = call
+}
+
+fn PlainMachine.begin_call(edit self, id: Int, service: Service) -> PlainCall? {
+  start = @tasks[id].registers
+  words = match service {
+    :copy_block => "copy src={hex(start.src)} dst={hex(start.dst)} cnt={start.cnt}"
+    :print_text => "print src={hex(start.src)} cnt={start.cnt}"
+    :sleep => "sleep cnt={start.cnt}"
   }
 
-  edit registers = task.registers
-  for _ in 0..if service is :copy_block { 8 } else { 1 } {
+  wanted = locks_for(service, start) else {
+    @tasks[id].is_stopped = true
+    @say(id, "FAULTS at pc={start.pc}: {words} runs off the end of memory")
+    return none
+  }
+
+  @say(id, "calls {words}")
+  PlainCall { service, start, wanted }
+}
+
+// Returns whether the call has them all.
+fn PlainMachine.take_locks(edit self, id: Int, edit call: PlainCall) -> Bool {
+  while call.wanted.first() is some(lock) {
+    if @tasks.find_where(task => task.held.has(lock)) is some(owner) {
+      if call.awaited != lock {
+        @say(id, "waits for {lock_names([lock])}, which {names[owner]} holds")
+      }
+
+      call.awaited = lock
+      return false
+    }
+
+    call.awaited = none
+    @tasks[id].held.push(call.wanted.remove(0))
+    if call.wanted.is_empty() { @say(id, "locks {lock_names(@tasks[id].held)}") }
+  }
+
+  true
+}
+
+fn PlainMachine.move_bytes(edit self, id: Int, edit call: PlainCall) {
+  edit registers = @tasks[id].registers
+  for _ in 0..if call.service is :copy_block { 8 } else { 1 } {
     if registers.cnt == 0 { break }
-    if service is :copy_block {
+    if call.service is :copy_block {
       @memory[registers.dst] = @memory[registers.src]
       registers.dst += 1
     }
 
-    if service is :print_text { @paper.push(@memory[registers.src]) }
-    if service is not :sleep { registers.src += 1 }
+    if call.service is :print_text {
+      @paper.push(@memory[registers.src])
+      call.typed.push(@memory[registers.src])
+    }
+
+    if call.service is not :sleep { registers.src += 1 }
     registers.cnt -= 1
+    call.moved += 1
+  }
+}
+
+fn PlainMachine.end_call(edit self, id: Int, call: PlainCall) {
+  if not call.typed.is_empty() { @add_detail("typed \"{spelled(call.typed)}\"") }
+  if not @tasks[id].held.is_empty() { @add_detail("unlocks {lock_names(@tasks[id].held)}") }
+  @tasks[id].held.clear()
+}
+
+pub fn PlainMachine.stop(edit self, id: Int) {
+  @tasks[id].is_stopped = true
+  call = @tasks[id].call.take() else return
+  (start, now) = (call.start, @tasks[id].registers)
+  unit = (if call.service is :sleep { "tick" } else { "byte" })
+    + if start.cnt == 1 { "" } else { "s" }
+  @say(id, "RETREATS from {mnemonic(call.service)} after {call.moved} of {start.cnt} {unit}")
+  @end_call(id, call)
+
+  var moves = "pc {now.pc + 1} -> {now.pc}"
+  if call.moved > 0 {
+    if call.service is not :sleep { moves.add(", src {hex(start.src)} -> {hex(now.src)}") }
+    if call.service is :copy_block { moves.add(", dst {hex(start.dst)} -> {hex(now.dst)}") }
+    moves.add(", cnt {start.cnt} -> {now.cnt}")
   }
 
-  if registers.cnt == 0 {
-    registers.pc += 1
-    task.held.clear()
-  }
+  @add_detail(moves)
+}
+
+pub fn PlainMachine.alter(edit self, id: Int, changes: Changes) {
+  apply(edit @tasks[id].registers, changes)
+}
+
+pub fn PlainMachine.say(edit self, id: Int, message: Str) {
+  @announce("{names[id].pad_end(7)}  {message}")
+}
+
+pub fn PlainMachine.announce(edit self, message: Str) {
+  @transcript.add("{"{@clock}".pad_start(6)}  {message}\n")
+}
+
+fn PlainMachine.add_detail(edit self, message: Str) {
+  @transcript.add("{" ".repeat(19)}{message}\n")
+}
+
+table mnemonic(service: Service) -> Str {
+  :copy_block => "copy"
+  :print_text => "print"
+  :sleep      => "sleep"
+}
+
+pub fn hex(address: Int) -> Text { "0x" + address.hex(4) }
+
+pub fn lock_names(locks: [Int]) -> Text {
+  locks.map(lock => if lock == 0 { Text("tty") } else { "bank {lock - 1}" }).join(", ")
+}
+
+pub fn spelled(bytes: [u8]) -> Text {
+  bytes
+    .map(byte => match byte {
+      10 => Text(`\n`)
+      34 => `\"`
+      92 => `\\`
+      32..=126 => "{Char(byte)}"
+      else => `\x` + Int(byte).hex(2)
+    })
+    .join("")
 }

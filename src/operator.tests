@@ -1,0 +1,209 @@
+// Runs drawn scripts as the program does, from their text, and compares each command's whole reply
+// with the plain machine's.
+import ./drawn { Count, Piece, Place, Small, Who, instructions }
+import ./machine { Changes, Instruction, Program }
+import ./plain { PlainMachine, PlainTask, hex, lock_names, names, spelled }
+import ./script
+import ./session { Session }
+
+type Order =
+  | run_to_end
+  | stop(Who)
+  | resume(Who)
+  | show(Who)
+  | set(Who, pc: Small?, src: Place?, dst: Place?, cnt: Count?, acc: Small?)
+  | locks
+  | paper
+
+// Time passes before each order, or few would find a task in a call.
+data Step { ticks: Small, order: Order }
+
+// The script so far, and the reply that each of its commands should get.
+type Rehearsal { plain: PlainMachine, source: Text = "", replies: List<Text> = [] }
+
+// The bytes that drawn calls can reach from each place, unless they carry on from an earlier call.
+fn window(place: Place) -> (Int, Int) { (place.address, min(48, 32768 - place.address)) }
+
+fn Rehearsal.new(programs: [Program]) -> Rehearsal {
+  tasks = programs.map(program => PlainTask { program })
+  var plain = PlainMachine { tasks, memory: [0; 32768] }, source = ""
+  for place in Place.all {
+    (start, size) = window(place)
+    for address in start..start + size { plain.memory[address] = u8(address % 251) }
+    source.add("text {place.name} {start} \"{spelled(plain.memory[start..start + size])}\"\n")
+  }
+
+  for id, program in programs {
+    source.add("task {names[id]}\n")
+    for instruction in program { source.add("  {instruction_text(instruction)}\n") }
+    source.add("end\n")
+  }
+
+  Rehearsal { plain, source }
+}
+
+fn instruction_text(instruction: Instruction) -> Text {
+  match instruction {
+    :set(changes) if changes.pc is some(target) => "jump {target}"
+    :set(changes) => "set{changes_text(changes)}"
+    :count_down(target) => "loop {target}"
+    :call(:copy_block) => "copy"
+    :call(:print_text) => "print"
+    :call(:sleep) => "sleep"
+    :halt => "halt"
+  }
+}
+
+fn changes_text(changes: Changes) -> Text {
+  Changes { pc, src, dst, cnt, acc } = changes
+  var text = ""
+  for (name, value) in [("pc", pc), ("src", src), ("dst", dst), ("cnt", cnt), ("acc", acc)] {
+    if value is some(number) { text.add(" {name}={number}") }
+  }
+
+  text
+}
+
+// Adds a command, whose reply is all that the plain machine has said since the last one.
+fn Rehearsal.add(edit self, command: Str) {
+  @source.add("{command}\n")
+  @replies.push(replace(edit @plain.transcript, ""))
+}
+
+fn Rehearsal.follow(edit self, order: Order) {
+  match order {
+    :run_to_end => {
+      var trial = copy @plain
+      run(edit trial, 200)
+      if not is_idle(trial) { return }  // It may never end.
+      @plain = trial
+      @add("run")
+    }
+    :stop(id) => {
+      @plain.stop(id)
+      describe(edit @plain, id, "is stopped at")
+      @add("stop {names[id]}")
+    }
+    :resume(id) => {
+      resume(edit @plain, id)
+      @add("resume {names[id]}")
+    }
+    :show(id) => {
+      visit(edit @plain, id, Changes {}, "has")
+      @add("show {names[id]}")
+    }
+    :set(id, pc, src, dst, cnt, acc) => {
+      var changes = Changes { pc, src: src?.address, dst: dst?.address, cnt, acc }
+      if changes == Changes {} { changes.acc = 0 }  // The command has to name a register.
+      visit(edit @plain, id, changes, "now has")
+      @add("set {names[id]}{changes_text(changes)}")
+    }
+    :locks => {
+      show_locks(edit @plain)
+      @add("locks")
+    }
+    :paper => {
+      show_paper(edit @plain)
+      @add("paper")
+    }
+  }
+}
+
+fn is_idle(plain: PlainMachine) -> Bool { plain.tasks.all(task => task.is_stopped) }
+
+fn run(edit plain: PlainMachine, ticks: Int) {
+  for _ in 0..ticks {
+    if not is_idle(plain) { plain.tick() }
+  }
+
+  if is_idle(plain) { plain.announce("no task is running") }
+}
+
+fn resume(edit plain: PlainMachine, id: Who) {
+  if not plain.tasks[id].is_stopped { return plain.say(id, "is already running") }
+  plain.tasks[id].is_stopped = false
+  plain.say(id, "resumes at pc={plain.tasks[id].registers.pc}")
+}
+
+fn visit(edit plain: PlainMachine, id: Who, changes: Changes, verb: Str) {
+  was_stopped = plain.tasks[id].is_stopped
+  plain.stop(id)
+  plain.alter(id, changes)
+  describe(edit plain, id, verb)
+  if not was_stopped { resume(edit plain, id) }
+}
+
+fn describe(edit plain: PlainMachine, id: Who, verb: Str) {
+  now = plain.tasks[id].registers
+  plain.say(
+    id,
+    "{verb} pc={now.pc} src={hex(now.src)} dst={hex(now.dst)} cnt={now.cnt} acc={now.acc}",
+  )
+}
+
+fn show_locks(edit plain: PlainMachine) {
+  if plain.tasks.all(task => task.held.is_empty()) { plain.announce("every lock is free") }
+  for id, task in copy plain.tasks {
+    if not task.held.is_empty() { plain.say(id, "holds {lock_names(task.held)}") }
+    if task.call is some(call) and call.awaited is some(lock) {
+      plain.say(id, "is waiting for {lock_names([lock])}")
+    }
+  }
+}
+
+fn show_paper(edit plain: PlainMachine) {
+  if plain.paper.is_empty() { plain.announce("the paper is blank") }
+  var line = List<u8>()
+  for at, byte in plain.paper {
+    if byte != '\n' { line.push(byte) }
+    if byte == '\n' or at == plain.paper.size - 1 {
+      plain.transcript.add("        | {spelled(line)}\n")
+      line.clear()
+    }
+  }
+}
+
+fn dump(edit plain: PlainMachine, start: Int, size: Int) {
+  for row in start..start + size by 16 {
+    var codes = "", letters = ""
+    for byte in plain.memory[row..min(row + 16, start + size)] {
+      codes.add("{Int(byte).hex(2)} ")
+      letters.push_char(if 32 <= byte <= 126 { Char(byte) } else { '.' })
+    }
+
+    plain.transcript.add("        {hex(row)}  {codes.pad_end(48)} {letters}\n")
+  }
+}
+
+// Ends by showing every task, the paper and the memory that the calls were aimed at.
+fn expect_the_same_replies(programs: [Program], steps: [Step]) {
+  var rehearsal = Rehearsal.new(programs)
+  ending = [Order.locks, :stop(0), :stop(1), :stop(2), :locks, :paper]
+  for Step { ticks, order } in steps + ending.map(order => Step { ticks: 3, order }) {
+    run(edit rehearsal.plain, ticks)
+    rehearsal.add("run {ticks}")
+    rehearsal.follow(order)
+  }
+
+  for place in Place.all {
+    (start, size) = window(place)
+    dump(edit rehearsal.plain, start, size)
+    rehearsal.add("dump {place.name} {size}")
+  }
+
+  parsed = script.parse(rehearsal.source)
+  expect parsed.orders.size == rehearsal.replies.size
+  var session = Session.new(parsed.setup)
+  for at, order in parsed.orders {
+    var reply = ""
+    session.obey(order.command, text => reply.add(text))
+    expect reply == rehearsal.replies[at]
+  }
+}
+
+test "a drawn script gets the plain machine's transcript" (
+  pieces: [List<Piece>; 3],
+  steps: List<Step>,
+) {
+  expect_the_same_replies(pieces.map(each_task => Program(each_task.flat_map(instructions))), steps)
+}

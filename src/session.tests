@@ -1,4 +1,8 @@
+import ./drawn { Count, Piece, Place, Small, Who, instructions }
+import ./machine { Memory, Program }
+import ./plain { lock_names, names }
 import ./script
+import ./syntax
 
 const tasks = """
   text hi 0x1000 "HELLO\\n\\x1bTHERE, WORLD"
@@ -14,8 +18,8 @@ const tasks = """
   """
 
 // Returns what the last of these commands prints.
-fn last_reply(commands: Str) -> Text {
-  parsed = script.parse(tasks + commands)
+fn last_reply(commands: Str, setup: Str = tasks) -> Text {
+  parsed = script.parse(setup + commands)
   var session = Session.new(parsed.setup), reply = ""
   for order in parsed.orders {
     reply.clear()
@@ -33,6 +37,28 @@ test "showing a running task makes it retreat, and lets it go on" {
                    pc 2 -> 1, src 0x1000 -> 0x1002, cnt 19 -> 17
          3  ann  has pc=1 src=0x1002 dst=0x0000 cnt=17 acc=0
          3  ann  resumes at pc=1
+
+    """
+}
+
+test "a copy's retreat shows both addresses moving, and frees every bank" {
+  copying = "stop ann\nset bob pc=1 src=hi dst=0x2ffc cnt=#hi\nrun 2\n"
+  expect last_reply(copying + "stop bob") == """
+         2  bob  RETREATS from copy after 16 of 19 bytes
+                   unlocks bank 1, bank 2, bank 3
+                   pc 2 -> 1, src 0x1000 -> 0x1010, dst 0x2ffc -> 0x300c, cnt 19 -> 3
+         2  bob  is stopped at pc=1 src=0x1010 dst=0x300c cnt=3 acc=0
+
+    """
+  expect last_reply(copying + "stop bob\ndump 0x3008 6")
+    == "        0x3008  {"2c 20 57 4f 00 00".pad_end(48)} , WO..\n"
+}
+
+test "a sleep's retreat counts ticks, and moves no address" {
+  expect last_reply("run 5\nstop cal", "task cal\nset src=7 dst=9 cnt=10\nsleep\nend\n") == """
+         5  cal  RETREATS from sleep after 4 of 10 ticks
+                   pc 2 -> 1, cnt 10 -> 6
+         5  cal  is stopped at pc=1 src=0x0007 dst=0x0009 cnt=6 acc=0
 
     """
 }
@@ -77,4 +103,125 @@ test "the paper and a dump show control codes safely" {
             0x1010  52 4c 44                                         RLD
 
     """
+}
+
+// Someone who sees only the transcript, and redoes by hand whatever it says was moved.
+type Reader {
+  memory: Memory,
+  paper: List<u8> = [],
+  calls: Map<Text, ReadCall> = Map(),  // each task's latest
+  leaving: ReadCall? = none,           // the call that the next details are about
+  unlocked: Text = "",
+}
+
+data ReadCall { service: Text, src: Int, dst: Int, cnt: Int, moved: Int = 0 }
+
+fn argument(words: [Str], prefix: Str) -> Int {
+  word = words.first_where(word => word.starts_with(prefix)) else return 0
+  syntax.parse_number(word.trim_prefix(prefix))
+}
+
+fn Reader.read(edit self, line: Str) {
+  words = line.words().list()
+  match words[..] {
+    [_, name, "calls", service, ..] => @calls[name] = ReadCall {
+      service,
+      src: argument(words, "src="),
+      dst: argument(words, "dst="),
+      cnt: argument(words, "cnt="),
+    }
+    [_, name, "returns", "from", service] => @redo(name, service, @calls[name].cnt)
+    [_, name, "RETREATS", "from", service, "after", done, "of", total, _] => {
+      expect syntax.parse_number(total) == @calls[name].cnt
+      @redo(name, service, syntax.parse_number(done))
+    }
+    else => {}
+  }
+}
+
+fn Reader.read_detail(edit self, detail: Str) {
+  call = @leaving else panic("a detail follows a return or a retreat")
+  if detail.starts_with("typed ") {
+    typed = syntax.split_line(detail).quoted else panic("what's typed is quoted")
+    expect typed == @memory[call.src..call.src + call.moved]
+    @paper.extend(typed)
+  } else if detail.strip_prefix("unlocks ") is some(locks) {
+    @unlocked = locks
+  } else {
+    moves = detail.split(',').map(move => move.words().list())
+    expect distance(moves, "pc") == -1 and distance(moves, "cnt") == -call.moved
+    expect distance(moves, "src") == if call.service == "sleep" { 0 } else { call.moved }
+    expect distance(moves, "dst") == if call.service == "copy" { call.moved } else { 0 }
+  }
+}
+
+// How far a register went, in words such as `cnt 13 -> 9`.
+fn distance(moves: [List<Str>], register: Str) -> Int {
+  words = moves.first_where(words => words[0] == register) else return 0
+  syntax.parse_number(words[3]) - syntax.parse_number(words[1])
+}
+
+// A call has its banks to itself, so doing all of its work as it leaves gives the same memory.
+fn Reader.redo(edit self, name: Str, service: Str, moved: Int) {
+  call = @calls.swap_remove(name) else panic("a task leaves only a call that it made")
+  expect service == call.service
+  if service == "copy" {
+    for offset in 0..moved { @memory[call.dst + offset] = @memory[call.src + offset] }
+  }
+
+  @leaving = ReadCall { ..call, moved }
+}
+
+fn Session.obey_with_reader(edit self, command: Command, edit reader: Reader) {
+  owners = copy @kernel.locks.owners
+  var reply = ""
+  @obey(command, text => reply.add(text))
+  reader.unlocked.clear()
+  for line in reply.lines() {
+    if line[..6].is_blank() { reader.read_detail(line.trim()) } else { reader.read(line) }
+  }
+
+  if command is not :run(_) {
+    var freed = List<Int>()
+    for lock, owner in owners {
+      if owner != @kernel.locks.owners[lock] { freed.push(lock) }
+    }
+
+    expect reader.unlocked == lock_names(freed)
+  }
+
+  for id, task in @kernel.tasks {
+    expect reader.calls.has(names[id]) == (task.state is :locking(_, _) | :working(_))
+  }
+
+  if reader.calls.is_empty() {
+    expect reader.memory == @kernel.memory and reader.paper == @kernel.paper
+  }
+}
+
+type Interruption = stop | resume | show | set(src: Place?, dst: Place?, cnt: Count?)
+
+test "the transcript's retreats tell what was really moved and unlocked" (
+  pieces: [List<Piece>; 3],
+  steps: List<(Small, Who, Interruption)>,
+) {
+  var memory: Memory = [0; 32768]
+  for address in 0..memory.size { memory[address] = u8(address % 251) }
+  programs = pieces.map(each_task => Program(each_task.flat_map(instructions)))
+  var session = Session { kernel: Kernel.new(programs, memory), transcript: Transcript.new(names) }
+  var reader = Reader { memory }
+  for (ticks, id, interruption) in steps {
+    session.obey_with_reader(:run(ticks), edit reader)
+    command: Command = match interruption {
+      :stop => :stop(id)
+      :resume => :resume(id)
+      :show => :show(id)
+      :set(src, dst, cnt) => :set(id, Changes { src: src?.address, dst: dst?.address, cnt })
+    }
+
+    session.obey_with_reader(command, edit reader)
+  }
+
+  for id in 0..3 { session.obey_with_reader(:stop(id), edit reader) }
+  expect reader.calls.is_empty()
 }

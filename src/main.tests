@@ -1,5 +1,5 @@
 // These tests run the real main on a simulated machine.
-import server/scenarios { CommandResult, run_command, start_command }
+import server/scenarios { CommandResult, becomes_true, run_command, start_command }
 
 const hello: Str = embed "../demos/hello.ops"
 const tour: Str = embed "../demos/tour.ops"
@@ -77,6 +77,20 @@ test "the console goes on from the script, and past a mistake" with scenarios {
     }
 
     expect run_command("in", input: "stop a") == CommandResult { stdout: "* run 1\n" }
+  })
+}
+
+test "at a terminal, the console prompts and doesn't repeat the command" with scenarios {
+  with_script("task a\nset cnt=9\nsleep\nend", () => {
+    process = start_command("in --console", has_terminal: true)
+    expect becomes_true(1s, () => process.terminal_output() == "* ")
+    process.type_text("locks\n")
+    expect becomes_true(1s, () => process.terminal_output().ends_with("free\r\n* "))
+
+    // The simulated terminal doesn't echo keys, so this is just what the program wrote.
+    expect process.terminal_output() == "*      0  every lock is free\r\n* "
+    process.close_input()  // A real terminal does this for Ctrl-D.
+    expect process.wait_for_exit(1s) == 0
   })
 }
 

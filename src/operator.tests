@@ -191,13 +191,17 @@ fn expect_the_same_replies(programs: [Program], steps: [Step]) {
     rehearsal.add("dump {place.name} {size}")
   }
 
-  parsed = script.parse(rehearsal.source)
-  expect parsed.orders.size == rehearsal.replies.size
+  rehearsal.perform()
+}
+
+fn Rehearsal.perform(self) {
+  parsed = script.parse(@source)
+  expect parsed.orders.size == @replies.size
   var session = Session.new(parsed.setup)
   for at, order in parsed.orders {
     var reply = ""
     session.obey(order.command, text => reply.add(text))
-    expect reply == rehearsal.replies[at]
+    expect reply == @replies[at]
   }
 }
 
@@ -206,4 +210,20 @@ test "a drawn script gets the plain machine's transcript" (
   steps: List<Step>,
 ) {
   expect_the_same_replies(pieces.map(each_task => Program(each_task.flat_map(instructions))), steps)
+}
+
+// Drawn runs are short. This one is printed in pieces, both for its size and for its ticks.
+test "a long run loses and repeats nothing" {
+  busy = [
+    Piece.call(:copy_block, :bank_edge, :next_bank, 30),
+    :call(:print_text, :next_bank, :bottom, 3),
+    :call(:sleep, :bottom, :bottom, each(Count(0), 40)),
+  ]
+  program = Program(busy.flat_map(instructions) + [:set(Changes { pc: 0 })])
+  var rehearsal = Rehearsal.new([program, program, program])
+  run(edit rehearsal.plain, 9000)
+  rehearsal.add("run 9000")
+  rehearsal.follow(:paper)
+  expect rehearsal.replies[0].size > 2 * 65536
+  rehearsal.perform()
 }

@@ -30,6 +30,14 @@ test "$(tail -n 1 out)" = "        | $memory"
 test "$(grep -c RETREATS out)" = 4095
 test "$(tail -n 1 out)" = "        | ${memory#?}"
 
+# A console line that isn't UTF-8 is a mistake, and the session goes on.
+: > empty.ops
+code=0
+printf '\377\nlocks\n' | "$PROGRAM" empty.ops --console > out 2> err || code=$?
+test "$code" = 1
+test "$(cat err)" = "cleanstop: the line isn't UTF-8"
+test "$(cat out)" = "$(printf '* locks\n     0  every lock is free')"
+
 # Output that can't be written is reported.
 if [ -w /dev/full ]; then
   code=0

@@ -28,11 +28,8 @@ pub fn run_with_operator(edit kernel: Kernel, actions: [Action]) -> ProofOnly<Hi
 
   var events = List<Event>()
   spec var history = History { moves: [], turns: kernel.tasks.map(_ => 0) }
-  for at, action in actions {
-    invariant kernel.tasks.size == (old kernel).tasks.size
-    invariant history.turns.size == kernel.tasks.size
+  for action in actions {
     invariant media(kernel) == replayed(media(old kernel), history.moves)
-    invariant every move in history.moves { 0 <= move.task < kernel.tasks.size }
     invariant every id in 0..kernel.tasks.size {
       is_altered(actions, id) or is_as_if_alone(old kernel, id, history, kernel)
     }
@@ -57,7 +54,6 @@ pub fn run_with_operator(edit kernel: Kernel, actions: [Action]) -> ProofOnly<Hi
       :stop(id) => if id < kernel.tasks.size { _ = kernel.stop(id) }
       :resume(id) => if id < kernel.tasks.size { kernel.resume(id) }
       :alter(id, changes) => if id < kernel.tasks.size and kernel.registers(id) is not none {
-        prove actions[at] == action and is_altered(actions, id)
         kernel.alter(id, changes)
       }
     }
@@ -162,7 +158,6 @@ proof fn a_round_is_its_moves(before: Kernel, count: Size, after: Kernel, end: K
     } by {
       a_round_is_its_moves(before, last, middle, end)
       a_turn_is_its_moves(middle, last, after)
-      prove moves_in_turn(middle, last, after) == moves_in_turn(before, last, end)
       replays_join(
         media(before),
         moves_in_round(before, last, end),

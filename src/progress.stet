@@ -14,6 +14,8 @@ pub proof fn some_transfer_gets_on(before: Kernel, after: Kernel, waiter: TaskId
 
   if every id in 0..before.tasks.size { not has_moved_bytes(before, id, after) } {
     a_still_round_stalls(before, before.tasks.size, after)
+
+    // So the waiter is behind a lock that's held, though none can be.
     prove is_stuck(after, waiter)
     if after.tasks[waiter].state is :locking(_, some(awaited)) {
       stuck_tasks_hold_nothing(after, awaited)

@@ -103,8 +103,9 @@ fn Session.run<E>(edit self, ticks: Int?, print: fn(Str) fails E) {
 
   var events = List<Event>(), elapsed = 0
   while not @kernel.is_idle() {
-    invariant elapsed >= 0 and @kernel.clock == (old @kernel).clock + elapsed
+    // Nothing but ticks has touched the kernel.
     invariant is_run(old @kernel, elapsed, @kernel)
+    invariant elapsed >= 0 and @kernel.clock == (old @kernel).clock + elapsed
     invariant if ticks is some(most) and most >= 0 { elapsed <= most }
 
     if elapsed == ticks { return }

@@ -28,6 +28,7 @@
 - A call whose address plus count is past the end of memory faults before it moves anything. Its task
   stops at the call, and can be mended and resumed. A fault doesn't change the exit code.
 - A call that returns leaves `cnt` at 0, and its addresses just past its blocks.
+- A call waits only while another task holds a lock that it needs.
 - A task that has halted is simply stopped. It halts again if it's resumed with the same `pc`.
 - The clock stands still while no task is running.
 - Nothing runs until the operator says `run`, and nothing runs after the last command. `run` with no

@@ -47,7 +47,7 @@ and a call holds all that it needs until it returns or retreats. Every task star
 |-|-|
 | `set REGISTER=VALUE...` | loads registers |
 | `jump LABEL` | goes to the line that starts with `LABEL:` |
-| `loop LABEL` | takes 1 from `acc`, and jumps if any is left |
+| `loop LABEL` | takes 1 from `acc` unless it's 0, and jumps if any is left |
 | `copy` | system call: copies `cnt` bytes from `src` to `dst`, 8 in a tick |
 | `print` | system call: types `cnt` bytes from `src`, 1 in a tick |
 | `sleep` | system call: waits for `cnt` ticks |
@@ -70,21 +70,60 @@ The exit code is 1 for a mistake in the script or at the console, 2 for a wrong 
 input that can't be read, and 3 if the transcript couldn't be written.
 
 ## What's proved
-These are about the kernel, for any programs and registers. src/meaning.stet says what a call means.
+These hold for any number of tasks, and any programs and registers. src/meaning.stet says what each
+instruction means.
+
+**Stops** (src/kernel.stet)
 - A stopped task holds no lock.
 - Stopping a task in a call leaves `pc` at that call, with the addresses and the count all moved by
   the amount that was done, and `acc` as it was.
-- Among any number of tasks, a turn in a call either moves just the next bytes that those registers
-  name, and advances them to match, or waits and moves nothing. It waits only while another task
-  holds a lock. So a resumed call obeys whatever the operator put in the registers.
-- For a task that's alone, however often it's stopped and resumed, a call leaves the same memory,
-  paper and arguments after each tick as one that moved each byte once, in order.
 - Stopping, altering or resuming a task changes no other task, and no byte of memory or paper.
-- Two calls never work on the same bank or on the teletype at once. A task that holds a lock only
-  ever waits for a later one, which is why calls can't deadlock.
+
+**Turns** (src/kernel.stet)
+- A tick gives each task exactly one turn, in order, and a stopped task's turn does nothing.
+- `set`, `jump`, `loop` and `halt` do just what the table above says, and a call whose block runs
+  off the end of memory stops its task with nothing changed.
+- Any other turn in a call either moves just the next bytes that the task's registers name, and
+  advances them to match, or waits and moves nothing. So a resumed call obeys whatever the operator
+  put in the registers.
+- A call waits if another task holds a lock that it needs, and only then. A sleep never waits.
+- A turn, a stop, an edit and a resume never panic.
+
+**Each byte exactly once** (src/interleaving.stet, moves.stet and exactly_once.stet)
+- Over any ticks, stops and resumes, a task moves the same bytes in the same order as it would alone
+  and undisturbed: each byte of each call once, lowest first. Memory and paper change by the tasks'
+  moves and nothing else. Other tasks may be edited meanwhile, and for one that's edited, this holds
+  afresh from the edit.
+- That's about which addresses are read and written. Another task can still change what's at them
+  while a call is stopped.
+- For a task that's alone, stops cost no time either: after each tick, memory, paper and the call's
+  arguments are as if it had never been stopped.
+
+**Locks** (src/kernel.stet and progress.stet)
+- Two calls never work on the same bank or on the teletype at once.
+- Calls never deadlock. A task that holds a lock only ever waits for a later one, and in every tick
+  that starts with a running task at or in a valid copy or print with bytes left, some task moves
+  bytes. It isn't proved how long any one call waits.
+
+**The operator's commands,** once they've been read (src/session.stet)
+- `stop`, `resume`, `show` and `set` change only the task that they name. Its registers come out as
+  a stop would show them, with just the changes that `set` gives. `show` and `set` leave it running
+  if it was, and stopped if it was.
+- `run` is just its number of ticks, or fewer if no task is left running.
+- `locks`, `paper` and `dump` change nothing in the kernel.
+
+The claims on commands cover those that finish and whose transcript could be written.
 
 ## What's only tested
-- Whole runs of several tasks, and the instructions that aren't calls. Generated programs and
-  commands are compared with a plain machine that updates its registers after every byte.
-- Reading scripts, passing the operator's commands to the kernel, and the transcript's words.
+- The transcript: what the kernel reports in a run, and all of the words. Generated scripts of three
+  tasks are run from their text, and each command's whole reply is compared with that of a plain
+  machine that updates its registers after every byte.
+- That the transcript's retreats are true. On generated runs, memory and paper are rebuilt from the
+  transcript alone, and each retreat's `unlocks` is compared with the locks that came free.
+- Reading scripts, the command line, the console and the exit codes.
 - A print and a copy of all memory, with a retreat after every tick, through the built program.
+
+## What's checked as it runs
+Outside the kernel, some indexes and sizes are checked and not proved, such as that a command's task
+exists and that a dump is inside memory. The parser refuses any other command first. The clock is
+checked too, against its limit of 2^56 ticks.

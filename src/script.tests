@@ -36,6 +36,12 @@ test "texts go in memory, and a task's labels may be used before they appear" {
   ]
 }
 
+test "a task's end may have a label" {
+  next_task = each("", "task b\nend\n")
+  setup = parse("task a\njump done\nprint\ndone: end\n" + next_task).setup
+  expect setup.tasks[0].program == [:set(Changes { pc: 2 }), :call(:print_text)]
+}
+
 test "a mistake in a text or a task names its line" {
   for (source, message) in [
     ("\n; note\ntext a 0", `3: expected text NAME ADDRESS "STRING"`),

@@ -1,4 +1,4 @@
-import ./machine { Changes }
+import ./machine { Changes, Service }
 import ./syntax { Block }
 
 fn mistake_in(source: Str) -> Text {
@@ -40,6 +40,50 @@ test "a task's end may have a label" {
   next_task = each("", "task b\nend\n")
   setup = parse("task a\njump done\nprint\ndone: end\n" + next_task).setup
   expect setup.tasks[0].program == [:set(Changes { pc: 2 }), :call(:print_text)]
+}
+
+type Statement = set | jump | count_down | call(Service) | halt
+type Placement = no_label | same_line | line_above | both
+
+// A line's labels have its number in their names.
+fn task_line(number: Int, placement: Placement, statement: Str) -> Text {
+  match placement {
+    :no_label => "{statement}\n"
+    :same_line => "on{number}: {statement}\n"
+    :line_above => "above{number}:\n\n{statement}\n"
+    :both => "above{number}: ; note\non{number}:\t{statement} ; note\n"
+  }
+}
+
+fn statement_text(statement: Statement) -> Str {
+  match statement {
+    :set => "set acc=1"
+    :jump => "jump 0"
+    :count_down => "loop 0"
+    :call(service) => service.mnemonic
+    :halt => "halt"
+  }
+}
+
+test "any line of a task may have a label, which names its place and changes nothing else" (
+  body: List<(Placement, Statement)>,
+  on_end: Placement,
+) {
+  lines =
+    body.map(((placement, statement)) => (placement, statement_text(statement))) + [(on_end, "end")]
+  var bare = "", labeled = "", places = Map<Text, u16>()
+  for number, (placement, statement) in lines {
+    bare.add("{statement}\n")
+    labeled.add(task_line(number, placement, statement))
+    if placement is :same_line | :both { places["on{number}"] = u16(number) }
+    if placement is :line_above | :both { places["above{number}"] = u16(number) }
+  }
+
+  // The second task may use the same labels.
+  program = parse("task a\n{bare}").setup.tasks[0].program
+  tasks = parse("task a\n{labeled}task b\n{labeled}").setup.tasks
+  expect tasks.size == 2 and program.size == body.size
+  for task in tasks { expect task.program == program and task.labels == places }
 }
 
 test "a mistake in a text or a task names its line" {

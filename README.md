@@ -55,6 +55,7 @@ and a call holds all that it needs until it returns or retreats. Every task star
 
 ## Scripts
 A script has its texts and tasks first, and then the operator's commands. `;` starts a comment.
+A task runs from `task NAME` to `end`, and any line after its first may start with a label.
 `text NAME ADDRESS "STRING"` puts a string in memory, with the escapes `\n`, `\"`, `\\` and `\xHH`.
 A value is a number (`16` or `0x10`), an earlier text's address (`greeting`), its size (`#greeting`)
 or a sum (`greeting+7`). `pc` takes a label or an instruction's number, counted from 0.

@@ -40,13 +40,13 @@ pub fn Setup.add_text(edit self, line: Line) {
   @texts[name] = Block { address, size: u16(bytes.size) }
 }
 
-// `body` is the lines between `task NAME` and `end`.
+// `body` is the lines after `task NAME`, including its `end`, which may have a label.
 pub fn Setup.add_task(edit self, header: NumberedLine, body: [NumberedLine]) {
   name = on_line(header.number, () => @new_task_name(header.line))
   labels = find_labels(body)
   var program = List<Instruction>()
   for NumberedLine { number, line } in body {
-    words = without_label(line.words)
+    words = instruction_words(line)
     on_line(number, () => {
       if line.quoted is not none { refuse("only a text may have a string") }
       if not words.is_empty() { program.push(parse_instruction(words, @texts, labels)) }
@@ -69,6 +69,13 @@ fn without_label(words: [Str]) -> [Str] {
   if label_in(words) is none { words } else { words[1..] }
 }
 
+pub fn is_end(line: Line) -> Bool { without_label(line.words) == ["end"] and line.quoted is none }
+
+// There are none if the line is only a label, or is the task's end.
+fn instruction_words(line: Line) -> [Str] {
+  if is_end(line) { [] } else { without_label(line.words) }
+}
+
 // This first pass lets an instruction name a label below it. It also checks the program's size.
 fn find_labels(body: [NumberedLine]) -> Labels {
   var labels: Labels = Map(), pc: u16 = 0
@@ -79,7 +86,7 @@ fn find_labels(body: [NumberedLine]) -> Labels {
         labels[syntax.parse_name(label)] = pc
       }
 
-      if not without_label(line.words).is_empty() {
+      if not instruction_words(line).is_empty() {
         if pc == max_program_size {
           refuse("a task has room for {max_program_size} instructions")
         }

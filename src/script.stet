@@ -18,10 +18,11 @@ pub fn parse(source: Str) -> Script {
       }
       ["text", ..] => on_line(next.number, () => setup.add_text(next.line))
       ["task", ..] => {
-        size = lines[at + 1..].find_where(is_end)
+        rest = lines[at + 1..]
+        end = rest.find_where(later => assembler.is_end(later.line))
           else fail BadLine { number: next.number, message: "this task has no end" }
-        setup.add_task(next, lines[at + 1..at + 1 + size])
-        at += size + 1
+        setup.add_task(next, rest[..end + 1])
+        at += end + 1
       }
       else => orders.push(on_line(next.number, () => parse_order(next.line, setup)))
     }
@@ -35,8 +36,6 @@ pub fn parse(source: Str) -> Script {
 pub fn parse_order(line: Line, setup: Setup) -> Order {
   Order { words: line.words.join(" "), command: commands.parse(line, setup) }
 }
-
-fn is_end(next: NumberedLine) -> Bool { next.line.words == ["end"] and next.line.quoted is none }
 
 // Leaves out lines that are blank or only a comment.
 fn numbered_lines(source: Str) -> List<NumberedLine> {

@@ -97,6 +97,7 @@ test "a mistake in a text or a task names its line" {
     ("task a\nhalt", "1: this task has no end"),
     ("task a\nend\ntask a\nend", "3: there's already a task named 'a'"),
     ("task a\nx:\nx: halt\nend", "3: this task already has a label 'x'"),
+    ("task a\nx: halt\nx: end", "3: this task already has a label 'x'"),
     ("task a\nx:\nend\ntask b\njump x\nend", "5: this task has no label 'x'"),
     ("task a\nprint \"b\"\nend", "2: only a text may have a string"),
     ("task a\nsleep 5\nend", "2: expected set REGISTER=VALUE"),
@@ -108,6 +109,7 @@ test "a mistake in a text or a task names its line" {
 test "a task may fill the range of pc, and no more" {
   body = "halt\n".repeat(65535)
   expect parse("task a\n{body}last:\nend").setup.tasks[0].labels["last"] == 65535
+  expect parse("task a\n{body}last: end").setup.tasks[0].labels["last"] == 65535
   expect mistake_in("task a\n{body}halt\nend") == "65537: a task has room for 65535 instructions"
 }
 

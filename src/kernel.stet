@@ -329,6 +329,13 @@ pub fn Kernel.resume(edit self, id: TaskId) {
   claim changes_only_task(old self, id, self)
   claim never panics
 
+  // It takes no lock for a stopped task, and makes no running call retreat.
+  claim if (old @tasks)[id].state is :stopped(registers) {
+    @tasks[id].state == :ready(registers)
+  } else {
+    self == old self
+  }
+
   if @tasks[id].state is :stopped(registers) { @tasks[id].state = :ready(registers) }
 }
 

@@ -21,7 +21,11 @@ spec fn is_obeyed(before: Kernel, command: Command, after: Kernel) -> Bool {
         and if limit is some(most) and most >= 0 { ticks <= most }
     }
     :stop(id) => is_handled(before, id, Changes {}, after) and is_stopped(after, id)
-    :resume(id) => is_handled(before, id, Changes {}, after) and not is_stopped(after, id)
+    :resume(id) => {
+      is_handled(before, id, Changes {}, after)
+        and not is_stopped(after, id)
+        and (is_stopped(before, id) or after == before)
+    }
     :show(id) => {
       is_handled(before, id, Changes {}, after) and is_stopped(after, id) == is_stopped(before, id)
     }

@@ -4,9 +4,18 @@
 - **Does a sleep go on while its task is stopped?** Here it doesn't. The spec has the arguments show
   "the remaining work", so `cnt` holds the ticks that are left, and they wait for the resume.
 - **What does a copy do when its blocks overlap?** Here it always goes upward a byte at a time, so a
-  destination just above the source repeats the first bytes. Stops never change the result.
+  destination just above the source repeats the first bytes. Where it's split makes no difference.
 - **May the operator inspect or alter a task that's running?** Here that stops the task, retreat and
   all, and resumes it at once. So nobody ever sees the registers of a task that's inside a call.
+  But even a `show` then lets other calls in: their text can land in the middle of a print, and a
+  copy can end up half old and half new. The alternative is for `show` to work out the registers
+  that a stop would give, and leave the call and its locks alone.
+- **Should a call that retreats keep its place in the queue for locks?** Here it doesn't, since only
+  registers are kept. So a call that needs two busy locks may never start for as long as it's stopped
+  or shown after every tick. The alternative is a queue in the kernel that outlasts a stop.
+- **Should the operator be able to break into a `run`?** Here there's no way to. If a task loops
+  forever, `run` with no count goes on until Ctrl-C, which ends the whole session, even at the
+  console. The alternative is for Ctrl-C to return to the prompt.
 
 ## Rules that must always hold
 1. A stopped task never holds a kernel lock.
@@ -20,7 +29,8 @@
 
 ## Other rules
 - Tasks take their turns in the script's order. A call traps, locks and starts work in one turn, so
-  a restart costs no time. A call with `cnt=0` takes one tick and no locks.
+  a restart costs no time if its locks are still free. A call with `cnt=0` takes one tick and no
+  locks.
 - A call takes the teletype's lock first, then its banks' in rising order, and keeps those that it
   has while it waits for the next.
 - A retreat lets other calls in, so their text can land in the middle of a print, and they can change
@@ -38,3 +48,4 @@
 - A task has at most 65,535 instructions, since `pc` has 16 bits.
 - A script is UTF-8, and nothing runs if it has a mistake. At the console, a mistake is reported and
   the session goes on.
+- Lines end with LF or CR LF. A lone CR counts as a space, so it doesn't end a comment.

@@ -193,8 +193,8 @@ pub fn Kernel.tick(edit self, edit events: List<Event>) {
   }
 }
 
-// A call can trap, lock and work in a single turn. So restarting one costs no time, and it makes
-// progress even if it's stopped after every tick.
+// A call can trap, lock and work in a single turn. So if its locks are free, restarting it costs no
+// time, and it makes progress even if it's stopped after every tick.
 fn Kernel.give_turn(edit self, id: TaskId, edit events: List<Event>) {
   require id < @tasks.size
   claim is_turn(old self, id, self) and spares_others(old self, id, self)

@@ -95,6 +95,57 @@ test "locks shows who holds and who waits, and disturbs nobody" {
   expect last_reply("run 3\nstop ann\nlocks") == "     3  every lock is free\n"
 }
 
+test "showing a copy lets a waiting task change the bytes that it has yet to read" {
+  rivals = """
+    text before 0x1000 "AAAAAAAAAAAAAAAA"
+    text after 0x2000 "BBBBBBBBBBBBBBBB"
+    task writer
+      sleep
+      set src=after dst=before cnt=16
+      copy
+    end
+    task saver
+      set src=before dst=0x3000 cnt=16
+      copy
+    end
+    run 2
+
+    """
+  ending = "run\ndump 0x3000 16"
+  expect last_reply(ending, rivals).ends_with(" AAAAAAAAAAAAAAAA\n")
+  expect last_reply("show saver\n" + ending, rivals).ends_with(" AAAAAAAABBBBBBBB\n")
+}
+
+// ann and bob loop out of step, so the teletype and bank 1 are never both free in cal's turn.
+test "a call that's shown after every tick can wait until it's left alone" {
+  busy = """
+    task ann
+      again: set src=0 cnt=10
+      print
+      jump again
+    end
+    task bob
+      set cnt=5
+      sleep
+      again: set src=0x1000 dst=0x1100 cnt=80
+      copy
+      jump again
+    end
+    task cal
+      set cnt=9
+      sleep
+      set src=0x1000 cnt=5
+      print
+    end
+
+    """
+  watched = "run 1\nshow cal\n".repeat(240)
+  expect last_reply(watched + "stop cal", busy)
+    == "   240  cal  is stopped at pc=3 src=0x1000 dst=0x0000 cnt=5 acc=0\n"
+  expect last_reply(watched + "run 30\nstop cal", busy)
+    == "   270  cal  is stopped at pc=4 src=0x1005 dst=0x0000 cnt=0 acc=0\n"
+}
+
 test "the paper and a dump show control codes safely" {
   expect last_reply("run 0\npaper") == "     0  the paper is blank\n"
   expect last_reply("run\npaper") == "        | HELLO\n        | \\x1bTHERE, WORLD\n"

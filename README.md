@@ -68,17 +68,19 @@ or a sum (`greeting+7`). `pc` takes a label or an instruction's number, counted 
 | `locks`, `paper`, `dump ADDRESS COUNT` | shows the locks, all that's been typed, or memory, and disturbs nobody |
 
 The exit code is 1 for a mistake in the script or at the console, 2 for a wrong command line or
-input that can't be read, and 3 if the transcript couldn't be written.
+input that can't be read, and 3 if the transcript couldn't be written, or 141 if its pipe was closed.
 
 ## What's proved
-These hold for any number of tasks, and any programs and registers. src/meaning.stet says what each
-instruction means.
+These hold for any number of tasks, and any programs and registers. They're about the machine itself:
+reading a script, labels and all, and writing the transcript are only tested. src/meaning.stet says
+what each instruction means.
 
 **Stops** (src/kernel.stet)
 - A stopped task holds no lock.
 - Stopping a task in a call leaves `pc` at that call, with the addresses and the count all moved by
   the amount that was done, and `acc` as it was.
 - Stopping, altering or resuming a task changes no other task, and no byte of memory or paper.
+- Resuming a task that's already running changes nothing.
 
 **Turns** (src/kernel.stet)
 - A tick gives each task exactly one turn, in order, and a stopped task's turn does nothing.
@@ -88,15 +90,14 @@ instruction means.
   advances them to match, or waits and moves nothing. So a resumed call obeys whatever the operator
   put in the registers.
 - A call waits if another task holds a lock that it needs, and only then. A sleep never waits.
-- A turn, a stop, an edit and a resume never panic.
+- The kernel never panics in a turn, a stop, an edit or a resume.
 
 **Each byte exactly once** (src/interleaving.stet, moves.stet and exactly_once.stet)
-- Over any ticks, stops and resumes, a task moves the same bytes in the same order as it would alone
-  and undisturbed: each byte of each call once, lowest first. Memory and paper change by the tasks'
-  moves and nothing else. Other tasks may be edited meanwhile, and for one that's edited, this holds
-  afresh from the edit.
-- That's about which addresses are read and written. Another task can still change what's at them
-  while a call is stopped.
+- However it's stopped and resumed, a task reads and writes the same addresses in the same order as
+  it would alone: each byte of each call once, lowest first. If its registers are edited, this holds
+  afresh from the edit. Nothing but the tasks' calls changes memory or paper.
+- That doesn't mean that the result is the same. Any retreat, even for a `show`, lets other calls
+  in. They can type in the middle of a print, or change bytes that a copy has yet to read.
 - For a task that's alone, stops cost no time either: after each tick, memory, paper and the call's
   arguments are as if it had never been stopped.
 
@@ -104,12 +105,14 @@ instruction means.
 - Two calls never work on the same bank or on the teletype at once.
 - Calls never deadlock. A task that holds a lock only ever waits for a later one, and in every tick
   that starts with a running task at or in a valid copy or print with bytes left, some task moves
-  bytes. It isn't proved how long any one call waits.
+  bytes.
+- It isn't proved how long any one call waits. One that needs two busy locks can wait for as long as
+  the operator keeps making it retreat.
 
 **The operator's commands,** once they've been read (src/session.stet)
-- `stop`, `resume`, `show` and `set` change only the task that they name. Its registers come out as
-  a stop would show them, with just the changes that `set` gives. `show` and `set` leave it running
-  if it was, and stopped if it was.
+- `stop`, `resume`, `show` and `set` change only the task that they name. They leave it the registers
+  that a stop would, with just the changes that `set` gives. `show` and `set` leave it running if it
+  was, and stopped if it was.
 - `run` is just its number of ticks, or fewer if no task is left running.
 - `locks`, `paper` and `dump` change nothing in the kernel.
 
@@ -121,7 +124,8 @@ The claims on commands cover those that finish and whose transcript could be wri
   machine that updates its registers after every byte.
 - That the transcript's retreats are true. On generated runs, memory and paper are rebuilt from the
   transcript alone, and each retreat's `unlocks` is compared with the locks that came free.
-- Reading scripts, the command line, the console and the exit codes.
+- Reading scripts, the command line, the console and the exit codes. Generated tasks have labels on
+  any of their lines.
 - A print and a copy of all memory, with a retreat after every tick, through the built program.
 
 ## What's checked as it runs

@@ -1,21 +1,7 @@
 # Notes
 
 ## Open questions about the spec
-- **Does a sleep go on while its task is stopped?** Here it doesn't. The spec has the arguments show
-  "the remaining work", so `cnt` holds the ticks that are left, and they wait for the resume.
-- **What does a copy do when its blocks overlap?** Here it always goes upward a byte at a time, so a
-  destination just above the source repeats the first bytes. Where it's split makes no difference.
-- **May the operator inspect or alter a task that's running?** Here that stops the task, retreat and
-  all, and resumes it at once. So nobody ever sees the registers of a task that's inside a call.
-  But even a `show` then lets other calls in: their text can land in the middle of a print, and a
-  copy can end up half old and half new. The alternative is for `show` to work out the registers
-  that a stop would give, and leave the call and its locks alone.
-- **Should a call that retreats keep its place in the queue for locks?** Here it doesn't, since only
-  registers are kept. So a call that needs two busy locks may never start for as long as it's stopped
-  or shown after every tick. The alternative is a queue in the kernel that outlasts a stop.
-- **Should the operator be able to break into a `run`?** Here there's no way to. If a task loops
-  forever, `run` with no count goes on until Ctrl-C, which ends the whole session, even at the
-  console. The alternative is for Ctrl-C to return to the prompt.
+There are none.
 
 ## Rules that must always hold
 1. A stopped task never holds a kernel lock.
@@ -26,6 +12,8 @@
 4. If I edit a stopped task's registers, the resumed call obeys the new values.
 5. Stopping, altering or resuming one task changes no other task, and no byte of memory or paper.
 6. Two calls never work on the same bank or on the teletype at once, and calls never deadlock.
+7. After I break into a run, the clock, tasks, locks, memory and paper are exactly as if I had asked
+   for just the ticks that passed. No task is stopped, and no call retreats.
 
 ## Other rules
 - Tasks take their turns in the script's order. A call traps, locks and starts work in one turn, so
@@ -33,8 +21,14 @@
   locks.
 - A call takes the teletype's lock first, then its banks' in rising order, and keeps those that it
   has while it waits for the next.
-- A retreat lets other calls in, so their text can land in the middle of a print, and they can change
-  bytes that a copy has yet to read.
+- A sleep pauses while its task is stopped, and `cnt` holds the ticks that are left.
+- A copy whose blocks overlap goes upward a byte at a time, so a destination just above the source
+  repeats the first bytes. Where it's split makes no difference.
+- `show` or `set` on a running task makes its call retreat, and resumes the task at once.
+- Any retreat, even for a `show`, lets other calls in. So their text can land in the middle of a
+  print, and they can change bytes that a copy has yet to read.
+- A call that retreats keeps no place in any queue, since only its registers are kept. So one that
+  needs two busy locks may never start for as long as it's stopped or shown after every tick.
 - A call whose address plus count is past the end of memory faults before it moves anything. Its task
   stops at the call, and can be mended and resumed. A fault doesn't change the exit code.
 - A call that returns leaves `cnt` at 0, and its addresses just past its blocks.
@@ -42,7 +36,13 @@
 - A task that has halted is simply stopped. It halts again if it's resumed with the same `pc`.
 - The clock stands still while no task is running.
 - Nothing runs until the operator says `run`, and nothing runs after the last command. `run` with no
-  count never ends if a task loops forever.
+  count doesn't end by itself if a task loops forever.
+- With `--console`, when input and output are both a terminal, Ctrl-C ends any `run`, even the
+  script's, after a whole tick and with no noticeable delay. The transcript up to that tick is
+  followed by `run is interrupted` on a line of its own, and the next command is taken.
+- At the prompt, Ctrl-C drops the half-typed line and gives a fresh prompt. It never cuts a later run
+  short, and never changes the exit code.
+- Without `--console`, or if input or output isn't a terminal, Ctrl-C ends the program.
 - What a print typed appears in the transcript when it returns or retreats. `paper` shows it sooner.
 - Memory starts as zeros. Where texts overlap, the later one wins.
 - A task has at most 65,535 instructions, since `pc` has 16 bits.

@@ -80,6 +80,86 @@ test "the console goes on from the script, and past a mistake" with scenarios {
   })
 }
 
+test "a script from an old editor, whose lines end in CR, runs" with scenarios {
+  source = "; from an old editor\rtext m 0x1000 \"HI\\x0d\\n\"\rtask a ; the typist\r"
+    + "  set src=m cnt=#m\r  print\rend\rrun 2\rstop a\rresume a\rrun\rpaper\r"
+  with_script(source, () => {
+    expect run_command("in") == CommandResult {
+      stdout: """
+        * run 2
+             2  a  calls print src=0x1000 cnt=4
+             2  a  locks tty, bank 1
+        * stop a
+             2  a  RETREATS from print after 1 of 4 bytes
+                     typed "H"
+                     unlocks tty, bank 1
+                     pc 2 -> 1, src 0x1000 -> 0x1001, cnt 4 -> 3
+             2  a  is stopped at pc=1 src=0x1001 dst=0x0000 cnt=3 acc=0
+        * resume a
+             2  a  resumes at pc=1
+        * run
+             3  a  calls print src=0x1001 cnt=3
+             3  a  locks tty, bank 1
+             5  a  returns from print
+                     typed "I\\x0d\\n"
+                     unlocks tty, bank 1
+             6  a  halts at pc=2
+             6  no task is running
+        * paper
+                | HI\\x0d
+
+        """,
+    }
+  })
+}
+
+test "a CR ends a line in a mistake's line number, and inside a string" with scenarios {
+  (source, message) = each(
+    (
+      "; one\r; two\r\n\r; four\ntask a\r\r\n  halt\rend\nstop nobody\r",
+      "line 9: there's no task named 'nobody'",
+    ),
+    ("text m 0x1000 \"A\rB\"\ndump m 3\n", "line 1: the string has no closing quote"),
+  )
+  with_script(source, () => {
+    expect run_command("in") == CommandResult { exit_code: 1, stderr: "cleanstop: {message}\n" }
+  })
+}
+
+const ticking_clock = """
+  text m 0x1000 "TICK\\n"
+  task clock
+  top: set src=m cnt=#m
+    print
+    jump top
+  end
+
+  """
+
+test "commands that are piped to the console may end in CR" with scenarios {
+  with_script(ticking_clock, () => {
+    input = "; typed earlier\rrun 3\rlocks ; who has it?\r\nstop clock\npaper\r"
+    expect run_command("in --console", input: input) == CommandResult {
+      stdout: """
+        * run 3
+             2  clock  calls print src=0x1000 cnt=5
+             2  clock  locks tty, bank 1
+        * locks
+             3  clock  holds tty, bank 1
+        * stop clock
+             3  clock  RETREATS from print after 2 of 5 bytes
+                         typed "TI"
+                         unlocks tty, bank 1
+                         pc 2 -> 1, src 0x1000 -> 0x1002, cnt 5 -> 3
+             3  clock  is stopped at pc=1 src=0x1002 dst=0x0000 cnt=3 acc=0
+        * paper
+                | TI
+
+        """,
+    }
+  })
+}
+
 test "at a terminal, the console prompts and doesn't repeat the command" with scenarios {
   with_script("task a\nset cnt=9\nsleep\nend", () => {
     process = start_command("in --console", has_terminal: true)

@@ -1,5 +1,7 @@
 // These tests run the real main on a simulated machine.
-import server/scenarios { CommandResult, becomes_true, run_command, start_command }
+import tasks
+import server/scenarios { CommandResult, becomes_true, run_command, start_command, write_file }
+import ./drawn { Small }
 
 const hello: Str = embed "../demos/hello.ops"
 const tour: Str = embed "../demos/tour.ops"
@@ -157,6 +159,80 @@ test "commands that are piped to the console may end in CR" with scenarios {
 
         """,
     }
+  })
+}
+
+table Ending | text: Str {
+  lf         | "\n"
+  cr_lf      | "\r\n"
+  cr         | "\r"
+}
+
+table Sample | text: Str {
+  blank      | ""
+  comment    | "; a \"note"
+  run        | "run 2"
+  show       | "\tshow clock ; why? "
+  paper      | "paper"
+  task       | "task other\nhalt\nend"
+  string     | `text other 0 "A\x0d"`
+  cut_string | "text cut 0 \"A\nB\""
+  mistake    | "stop nobody"
+}
+
+// Replaces each LF with the next of the endings, which are used in turn.
+fn with_endings(source: Str, endings: [Ending; 5]) -> Text {
+  var text = ""
+  for at, line in source.lines() {
+    text.add(line)
+
+    // A CR and then a blank line's LF would be one ending.
+    ending = endings[at % endings.size]
+    text.add(if ending is :lf and text.ends_with("\r") { "\r\n" } else { ending.text })
+  }
+
+  text
+}
+
+test "a script gets the same transcript or mistake, however its lines end" (
+  samples: List<Sample>,
+  endings: [Ending; 5],
+) with scenarios {
+  source = ticking_clock + samples.flat_map(sample => [sample.text, "\n"]).join("")
+  with_script(source, () => {
+    write_file("mixed", with_endings(source, endings))
+    expect run_command("mixed") == run_command("in")
+  })
+}
+
+test "the console answers each line at once, however it ends and is split between reads" (
+  samples: List<Sample>,
+  endings: [Ending; 5],
+  piece_size: Small,
+) with scenarios {
+  input = samples.flat_map(sample => [sample.text, "\n"]).join("")
+  with_script(ticking_clock, () => {
+    expected = run_command("in --console", input: input)
+    process = start_command("in --console")
+    for piece in with_endings(input, endings).bytes.chunks(1 + piece_size) {
+      process.type_bytes(piece)
+      _ = tasks.sleep(1ms)
+    }
+
+    // The input is still open, so the console can't have waited to see what follows a CR.
+    expect becomes_true(1s, () => process.stdout() == expected.stdout)
+    process.close_input()
+    expect process.wait_for_exit(1s) == expected.exit_code
+    expect process.stdout() == expected.stdout and process.stderr() == expected.stderr
+  })
+}
+
+test "a byte-order mark may start the input, and its last line needs no ending" with scenarios {
+  with_script("\u{feff}locks\npaper", () => {
+    shown = "* locks\n     0  every lock is free\n* paper\n     0  the paper is blank\n"
+    expect run_command("in --console", input: "\u{feff}locks\npaper")
+      == CommandResult { stdout: shown + shown }
+    expect run_command("in --console", input: "\n\u{feff}locks").exit_code == 1
   })
 }
 

@@ -14,6 +14,8 @@ There are none.
 6. Two calls never work on the same bank or on the teletype at once, and calls never deadlock.
 7. After I break into a run, the clock, tasks, locks, memory and paper are exactly as if I had asked
    for just the ticks that passed. No task is stopped, and no call retreats.
+8. A script gives the same transcript, or the same mistake on the same line, whichever of the three
+   line endings it uses.
 
 ## Other rules
 - Tasks take their turns in the script's order. A call traps, locks and starts work in one turn, so
@@ -48,4 +50,5 @@ There are none.
 - A task has at most 65,535 instructions, since `pc` has 16 bits.
 - A script is UTF-8, and nothing runs if it has a mistake. At the console, a mistake is reported and
   the session goes on.
-- Lines end with LF or CR LF. A lone CR counts as a space, so it doesn't end a comment.
+- LF, CR LF and a lone CR each end one line, in any mixture, in a script and at the console. So a
+  string can't hold a bare CR, and `\x0d` gives that byte.

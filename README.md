@@ -55,6 +55,7 @@ and a call holds all that it needs until it returns or retreats. Every task star
 
 ## Scripts
 A script has its texts and tasks first, and then the operator's commands. `;` starts a comment.
+Lines may end with LF, CR LF or CR.
 A task runs from `task NAME` to `end`, and any line after its first may start with a label.
 `text NAME ADDRESS "STRING"` puts a string in memory, with the escapes `\n`, `\"`, `\\` and `\xHH`.
 A value is a number (`16` or `0x10`), an earlier text's address (`greeting`), its size (`#greeting`)

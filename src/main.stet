@@ -5,6 +5,7 @@ import cli
 import io
 import system
 import ./assembler { BadLine, Setup }
+import ./lines { LineReader }
 import ./script { Order, Script }
 import ./session { Session }
 import ./syntax { Mistake }
@@ -42,7 +43,7 @@ fn run(options: Options) -> u8 {
 // A mistake doesn't end the session, but the exit code tells of it.
 fn run_console(edit session: Session, setup: Setup) -> u8 {
   is_typed = Terminal.is_terminal(:input) and Terminal.is_terminal(:output)
-  var input = io.stdin(), exit_code: u8 = 0
+  var input = LineReader.new(io.stdin()), exit_code: u8 = 0
   loop {
     if is_typed { print("* ") }
     bytes = input.read_line() else break

@@ -1,6 +1,7 @@
 // Reads a whole script, so that any mistake in it is found before the machine starts.
 import ./assembler { BadLine, NumberedLine, Setup, on_line }
 import ./commands { Command }
+import ./lines { with_lf_endings }
 import ./syntax { Line }
 
 pub data Script { setup: Setup, orders: List<Order> }
@@ -9,7 +10,8 @@ pub data Script { setup: Setup, orders: List<Order> }
 pub data Order { words: Text, command: Command }
 
 pub fn parse(source: Str) -> Script {
-  lines = numbered_lines(source)
+  text = with_lf_endings(source)
+  lines = numbered_lines(text)
   var setup = Setup.new(), orders = List<Order>(), at = 0
   while lines.get(at) is some(next) {
     match next.line.words[..] {

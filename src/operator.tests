@@ -1,7 +1,7 @@
 // Runs drawn scripts as the program does, from their text, and compares each command's whole reply
 // with the plain machine's.
 import ./drawn { Count, Piece, Place, Small, Who, instructions }
-import ./machine { Changes, Instruction, Program }
+import ./machine { Changes, Instruction, Program, Service }
 import ./plain { PlainMachine, PlainTask, hex, lock_names, names, spelled }
 import ./script
 import ./session { Session }
@@ -210,6 +210,27 @@ test "a drawn script gets the plain machine's transcript" (
   steps: List<Step>,
 ) {
   expect_the_same_replies(pieces.map(each_task => Program(each_task.flat_map(instructions))), steps)
+}
+
+type Ticks = Int where 0 <= it <= 12_000
+
+// The other drawn numbers are small. These have up to five digits, and so do the clock and the
+// counts of what was done.
+test "large numbers are written as the plain machine writes them" (
+  service: Service,
+  cnt: u16,
+  acc: u16,
+  ticks: Ticks,
+) {
+  program = Program([:set(Changes { cnt, acc }), :call(service)])
+  var rehearsal = Rehearsal.new([program, program, program])
+  for order in [Order.show(0), :stop(1), :locks] {
+    run(edit rehearsal.plain, ticks)
+    rehearsal.add("run {ticks}")
+    rehearsal.follow(order)
+  }
+
+  rehearsal.perform()
 }
 
 // Drawn runs are short. This one is printed in pieces, both for its size and for its ticks.

@@ -52,3 +52,4 @@ There are none.
   the session goes on.
 - LF, CR LF and a lone CR each end one line, in any mixture, in a script and at the console. So a
   string can't hold a bare CR, and `\x0d` gives that byte.
+- No number in a transcript has a comma in it.

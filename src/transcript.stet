@@ -63,7 +63,8 @@ pub fn Transcript.report_retreat(
 ) {
   service = exit.call.service
   caller = exit.call.caller
-  progress = "{exit.call.done} of {Int(caller.cnt).with_noun(service.unit, "{service.unit}s")}"
+  plural = if caller.cnt == 1 { "" } else { "s" }
+  progress = "{exit.call.done} of {caller.cnt} {service.unit}{plural}"
   @say(kernel, task, "RETREATS from {service.mnemonic} after {progress}")
   @add_exit(kernel, exit)
 

@@ -5,19 +5,35 @@ import ./kernel { Event, Kernel, apparent, changes_only_task, is_round }
 import ./machine { Changes, Registers, TaskId }
 import ./transcript { Transcript, register_text }
 
-pub type Session { kernel: Kernel, transcript: Transcript }
+pub type Session { kernel: Kernel, transcript: Transcript, print_size: Size = default_print_size }
 
-// A run may never end, so it prints what it has whenever either of these is reached.
-const print_size = 1 << 16
-const print_interval = 1 << 12
+// A run may never end, so after this many bytes or turns it prints what it has, and looks at the
+// break key. Looking after every tick would make it many times slower.
+const default_print_size = 1 << 16
+const print_interval = 1 << 14
+
+// How the operator breaks into a run.
+pub port BreakKey {
+  was_pressed() -> Bool  // since it was last asked
+}
+
+type NoBreakKey {}
+
+NoBreakKey is BreakKey {
+  fn was_pressed(self) -> Bool { false }
+}
+
+default BreakKey = NoBreakKey {}
+
+spec fn is_interrupted() -> Bool { BreakKey.was_pressed returned true }
 
 // What a command does to the kernel.
-spec fn is_obeyed(before: Kernel, command: Command, after: Kernel) -> Bool {
+spec fn is_obeyed(before: Kernel, command: Command, may_end_early: Bool, after: Kernel) -> Bool {
   match command {
     :run(limit) => {
       ticks = after.clock - before.clock
       is_run(before, ticks, after)
-        and (ticks == limit or is_all_stopped(after))
+        and (ticks == limit or is_all_stopped(after) or may_end_early)
         and if limit is some(most) and most >= 0 { ticks <= most }
     }
     :stop(id) => is_handled(before, id, Changes {}, after) and is_stopped(after, id)
@@ -76,7 +92,7 @@ pub fn Session.new(setup: Setup) -> Session {
 pub fn Session.echo(edit self, words: Str) { @transcript.pending.add("* {words}\n") }
 
 pub fn Session.obey<E>(edit self, command: Command, print: fn(Str) fails E) {
-  claim if succeeds { is_obeyed(old @kernel, command, @kernel) }
+  claim if succeeds { is_obeyed(old @kernel, command, is_interrupted(), @kernel) }
 
   match command {
     :run(ticks) => @run(ticks, print)
@@ -103,9 +119,11 @@ fn Session.flush<E>(edit self, print: fn(Str) fails E) {
 }
 
 fn Session.run<E>(edit self, ticks: Int?, print: fn(Str) fails E) {
-  claim if succeeds { is_obeyed(old @kernel, :run(ticks), @kernel) }
+  claim if succeeds {
+    is_obeyed(old @kernel, :run(ticks), is_interrupted(), @kernel)
+  }
 
-  var events = List<Event>(), elapsed = 0
+  var events = List<Event>(), elapsed = 0, turns = 0
   while not @kernel.is_idle() {
     // Nothing but ticks has touched the kernel.
     invariant is_run(old @kernel, elapsed, @kernel)
@@ -117,7 +135,13 @@ fn Session.run<E>(edit self, ticks: Int?, print: fn(Str) fails E) {
     elapsed += 1
     for event in events { @transcript.report(@kernel, event) }
     events.clear()
-    if @transcript.pending.size >= print_size or elapsed % print_interval == 0 { @flush(print) }
+
+    turns += @kernel.tasks.size
+    if @transcript.pending.size >= @print_size or turns >= print_interval {
+      turns = 0
+      @flush(print)
+      if BreakKey.was_pressed() { return @transcript.announce(@kernel, "run is interrupted") }
+    }
   }
 
   @transcript.announce(@kernel, "no task is running")

@@ -156,6 +156,64 @@ test "the paper and a dump show control codes safely" {
     """
 }
 
+// A break key that's pressed after it has been looked at this many times.
+type LateKey { looks_left: Size }
+
+LateKey is BreakKey {
+  fn was_pressed(edit self) -> Bool {
+    if @looks_left == 0 { return true }
+    @looks_left -= 1
+    false
+  }
+}
+
+fn Session.reply_to(edit self, command: Command) -> Text {
+  var reply = ""
+  @obey(command, text => reply.add(text))
+  reply
+}
+
+test "an interrupted run leaves all as a run of the ticks that passed would" (
+  pieces: [List<Piece>; 3],
+  looks: Count,
+  has_count: Bool,
+) {
+  // Each task goes back to its top, so only a halt or a fault ends it.
+  programs = pieces.map(each_task => {
+    Program(each_task.flat_map(instructions) + [:set(Changes { pc: 0 })])
+  })
+
+  var memory: Memory = [0; 32768]
+  for address in 0..memory.size { memory[address] = u8(address % 251) }
+  var counted = Session { kernel: Kernel.new(programs, memory), transcript: Transcript.new(names) }
+
+  // This one looks at the key after every tick.
+  var interrupted = Session { ..counted, print_size: 0 }
+  reply = with BreakKey = LateKey { looks_left: looks } {
+    interrupted.reply_to(:run(if has_count { 1000 } else { none }))
+  }
+
+  ticks = Int(looks) + 1
+  var expected = counted.reply_to(:run(ticks))
+  if counted.kernel.clock == ticks {
+    clock = "{ticks}".pad_start(6)
+    expected =
+      expected.trim_suffix("{clock}  no task is running\n") + "{clock}  run is interrupted\n"
+  }
+
+  expect reply == expected and interrupted.kernel == counted.kernel
+}
+
+test "a run that prints nothing soon looks at the break key, however many tasks it has" {
+  count = each(1, 300, 20_000)
+  var source = ""
+  for id in 0..count { source.add("task t{id}\njump 0\nend\n") }
+  var session = Session.new(script.parse(source).setup)
+  reply = with BreakKey = LateKey { looks_left: 0 } { session.reply_to(:run(none)) }
+  expect reply.trim() == "{session.kernel.clock}  run is interrupted"
+  expect session.kernel.clock * count <= 20_000
+}
+
 // Someone who sees only the transcript, and redoes by hand whatever it says was moved.
 type Reader {
   memory: Memory,

@@ -5,9 +5,11 @@ import cli
 import io
 import system
 import ./assembler { BadLine, Setup }
+import ./commands { Command }
+import ./keyboard { Keyboard, with_keyboard }
 import ./lines { LineReader }
 import ./script { Order, Script }
-import ./session { Session }
+import ./session { BreakKey, Session, batch_print_size, terminal_print_size }
 import ./syntax { Mistake }
 
 // Runs scripted tasks on a time-sharing kernel whose system calls retreat when they're stopped.
@@ -30,35 +32,57 @@ fn print(text: Str) {
 }
 
 fn run(options: Options) -> u8 {
-  Script { setup, orders } = script.parse(io.read_text(options.script.path()))
-  var session = Session.new(setup)
-  for order in orders {
+  parsed = script.parse(io.read_text(options.script.path()))
+  if options.console and Terminal.is_terminal(:input) and Terminal.is_terminal(:output) {
+    with_keyboard(keyboard => run_session(parsed, options, keyboard))
+  } else {
+    run_session(parsed, options, none)
+  }
+}
+
+fn run_session(parsed: Script, options: Options, keyboard: Keyboard?) -> u8 {
+  print_size = if keyboard is none { batch_print_size } else { terminal_print_size }
+  var session = Session.new(parsed.setup, print_size)
+  for order in parsed.orders {
     session.echo(order.words)
-    session.obey(order.command, text => print(text))
+    obey(edit session, order.command, keyboard)
   }
 
-  if options.console { run_console(edit session, setup) } else { 0 }
+  if options.console { run_console(edit session, parsed.setup, keyboard) } else { 0 }
 }
 
 // A mistake doesn't end the session, but the exit code tells of it.
-fn run_console(edit session: Session, setup: Setup) -> u8 {
-  is_typed = Terminal.is_terminal(:input) and Terminal.is_terminal(:output)
+fn run_console(edit session: Session, setup: Setup, keyboard: Keyboard?) -> u8 {
   var input = LineReader.new(io.stdin()), exit_code: u8 = 0
   loop {
-    if is_typed { print("* ") }
-    bytes = input.read_line() else break
+    line = if keyboard is some(keys) { prompt(keys, edit input) } else { input.read_line() }
+    bytes = line else return exit_code
     order = read_order(bytes, setup) catch Mistake(mistake) {
       exit_code = report(exit_mistake, mistake.message)
       continue
     }
 
     some(Order { words, command }) = order else continue
-    if not is_typed { session.echo(words) }
-    session.obey(command, text => print(text))
+    if keyboard is none { session.echo(words) }
+    obey(edit session, command, keyboard)
   }
+}
 
-  if is_typed { print("\n") }
-  exit_code
+// Returns none once the operator leaves.
+fn prompt(keyboard: Keyboard, edit input: LineReader) -> List<u8>? {
+  loop {
+    print("* ")
+    typed = keyboard.read_line(edit input)
+    if typed is :line(bytes) { return bytes }
+    print("\n")
+    if typed is :end_of_input { return none }
+  }
+}
+
+fn obey(edit session: Session, command: Command, keyboard: Keyboard?) {
+  keys = keyboard else return session.obey(command, text => print(text))
+  keys.forget_presses()  // They were meant for an earlier command.
+  with BreakKey = keys { session.obey(command, text => print(text)) }
 }
 
 // Returns none for a line that's blank or only a comment.

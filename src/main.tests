@@ -1,6 +1,8 @@
 // These tests run the real main on a simulated machine.
 import tasks
-import server/scenarios { CommandResult, becomes_true, run_command, start_command, write_file }
+import server/scenarios {
+  CommandResult, HostProcess, becomes_true, run_command, start_command, write_file,
+}
 import ./drawn { Small }
 
 const hello: Str = embed "../demos/hello.ops"
@@ -282,6 +284,79 @@ test "at a terminal, the console prompts and doesn't repeat the command" with sc
     expect process.terminal_output() == "*      0  every lock is free\r\n* "
     process.close_input()  // A real terminal does this for Ctrl-D.
     expect process.wait_for_exit(1s) == 0
+  })
+}
+
+// Waits until all that the terminal shows ends with this text.
+fn expect_shown(process: HostProcess, ending: Str) {
+  expect becomes_true(1s, () => process.terminal_output().replace("\r\n", "\n").ends_with(ending))
+}
+
+test "Ctrl-C ends a typed run, and the prompt comes back" with scenarios {
+  source = each(ticking_clock, "task quiet\njump 0\nend")
+  with_script(source, () => {
+    process = start_command("in --console", has_terminal: true)
+    expect_shown(process, "* ")
+    process.type_text(each("run\n", "run 1000000000\n"))
+    _ = tasks.sleep(5ms)
+    process.signal(:int)
+    expect_shown(process, "  run is interrupted\n* ")
+    expect not process.terminal_output().contains("RETREATS")
+    process.close_input()
+    expect process.wait_for_exit(1s) == 0
+  })
+}
+
+test "Ctrl-C ends a run in the script, and only that run" with scenarios {
+  with_script("task a\njump 0\nend\nrun\nrun 100000\nlocks", () => {
+    process = start_command("in --console", has_terminal: true)
+    expect_shown(process, "* run\n")
+    process.signal(:int)
+    process.signal(:int)
+    expect_shown(process, "  every lock is free\n* ")
+    shown = process.terminal_output()
+    clock = syntax.parse_number(shown.words().list()[2])
+    expect shown.lines().map(line => line.trim()) == [
+      "* run",
+      "{clock}  run is interrupted",
+      "* run 100000",
+      "* locks",
+      "{clock + 100000}  every lock is free",
+      "*",
+    ]
+  })
+}
+
+test "Ctrl-C at the prompt drops the half-typed line, and cuts no later run short" with scenarios {
+  with_script("task a\njump 0\nend", () => {
+    process = start_command("in --console", has_terminal: true)
+    expect_shown(process, "* ")
+    process.type_text("stop")
+    for presses in 1..=3 {
+      _ = tasks.sleep(5ms)
+      process.signal(:int)
+      expect_shown(process, "* \n".repeat(presses) + "* ")
+    }
+
+    process.type_text("run 100000\nlocks\n")
+    expect_shown(process, "* \n* * 100000  every lock is free\n* ")
+    process.close_input()
+    expect process.wait_for_exit(1s) == 0
+  })
+}
+
+test "Ctrl-C ends the program unless the console is at a terminal" with scenarios {
+  with_script("task a\nsleep\njump 0\nend\nrun", () => {
+    process = match each(0..4) {
+      0 => start_command("in", has_terminal: true)
+      1 => start_command("in --console")
+      2 => start_command("in --console", piped_input: "".bytes, has_terminal: true)
+      else => start_command("in --console", has_piped_output: true, has_terminal: true)
+    }
+
+    expect becomes_true(1s, () => process.stdout().contains("calls sleep"))
+    process.signal(:int)
+    expect process.wait_for_exit(1s) == 130
   })
 }
 

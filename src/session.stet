@@ -5,27 +5,28 @@ import ./kernel { Event, Kernel, apparent, changes_only_task, is_round }
 import ./machine { Changes, Registers, TaskId }
 import ./transcript { Transcript, register_text }
 
-pub type Session { kernel: Kernel, transcript: Transcript, print_size: Size = default_print_size }
+pub type Session { kernel: Kernel, transcript: Transcript, print_size: Size = batch_print_size }
 
 // A run may never end, so after this many bytes or turns it prints what it has, and looks at the
 // break key. Looking after every tick would make it many times slower.
-const default_print_size = 1 << 16
+pub const batch_print_size = 1 << 16
+pub const terminal_print_size = 1 << 10  // A terminal may be slow, and Ctrl-C waits for it.
 const print_interval = 1 << 14
 
 // How the operator breaks into a run.
 pub port BreakKey {
-  was_pressed() -> Bool  // since it was last asked
+  look() within forever -> untouched | pressed  // since the last look
 }
 
 type NoBreakKey {}
 
 NoBreakKey is BreakKey {
-  fn was_pressed(self) -> Bool { false }
+  fn look(self) -> BreakKey.look { :untouched }
 }
 
 default BreakKey = NoBreakKey {}
 
-spec fn is_interrupted() -> Bool { BreakKey.was_pressed returned true }
+spec fn is_interrupted() -> Bool { BreakKey.look returned :pressed }
 
 // What a command does to the kernel.
 spec fn is_obeyed(before: Kernel, command: Command, may_end_early: Bool, after: Kernel) -> Bool {
@@ -78,7 +79,7 @@ spec fn is_all_stopped(kernel: Kernel) -> Bool {
   every task in kernel.tasks { task.state is :stopped(_) }
 }
 
-pub fn Session.new(setup: Setup) -> Session {
+pub fn Session.new(setup: Setup, print_size: Size = batch_print_size) -> Session {
   claim result.kernel.memory == setup.memory
   claim result.kernel.tasks.size == setup.tasks.size
     and every id, task in result.kernel.tasks { task.program == setup.tasks[id].program }
@@ -86,6 +87,7 @@ pub fn Session.new(setup: Setup) -> Session {
   Session {
     kernel: Kernel.new(setup.tasks.map(task => task.program), setup.memory),
     transcript: Transcript.new(setup.tasks.map(task => task.name)),
+    print_size,
   }
 }
 
@@ -140,7 +142,7 @@ fn Session.run<E>(edit self, ticks: Int?, print: fn(Str) fails E) {
     if @transcript.pending.size >= @print_size or turns >= print_interval {
       turns = 0
       @flush(print)
-      if BreakKey.was_pressed() { return @transcript.announce(@kernel, "run is interrupted") }
+      if BreakKey.look() is :pressed { return @transcript.announce(@kernel, "run is interrupted") }
     }
   }
 

@@ -160,10 +160,10 @@ test "the paper and a dump show control codes safely" {
 type LateKey { looks_left: Size }
 
 LateKey is BreakKey {
-  fn was_pressed(edit self) -> Bool {
-    if @looks_left == 0 { return true }
+  fn look(edit self) -> BreakKey.look {
+    if @looks_left == 0 { return :pressed }
     @looks_left -= 1
-    false
+    :untouched
   }
 }
 

@@ -82,6 +82,7 @@ fn prompt(keyboard: Keyboard, edit input: LineReader) -> List<u8>? {
 fn obey(edit session: Session, command: Command, keyboard: Keyboard?) {
   keys = keyboard else return session.obey(command, text => print(text))
   keys.forget_presses()  // They were meant for an earlier command.
+  _kept = keys.keep_output()
   with BreakKey = keys { session.obey(command, text => print(text)) }
 }
 

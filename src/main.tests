@@ -308,20 +308,22 @@ test "Ctrl-C ends a typed run, and the prompt comes back" with scenarios {
 }
 
 test "Ctrl-C ends a run in the script, and only that run" with scenarios {
-  with_script("task a\njump 0\nend\nrun\nrun 100000\nlocks", () => {
+  with_script("task a\nsleep\njump 0\nend\nrun\nrun 500\nlocks", () => {
     process = start_command("in --console", has_terminal: true)
-    expect_shown(process, "* run\n")
+    expect_shown(process, " sleep\n")
     process.signal(:int)
     process.signal(:int)
     expect_shown(process, "  every lock is free\n* ")
-    shown = process.terminal_output()
-    clock = syntax.parse_number(shown.words().list()[2])
-    expect shown.lines().map(line => line.trim()) == [
+    output = process.terminal_output()
+    shown = output.lines().filter(line => not line.contains("sleep")).map(line => line.trim())
+    clock = syntax.parse_number(shown[2].cut(' ').0)
+    expect shown == [
       "* run",
+      "",  // A real terminal has echoed ^C here.
       "{clock}  run is interrupted",
-      "* run 100000",
+      "* run 500",
       "* locks",
-      "{clock + 100000}  every lock is free",
+      "{clock + 500}  every lock is free",
       "*",
     ]
   })

@@ -15,7 +15,8 @@ const print_interval = 1 << 14
 
 // How the operator breaks into a run.
 pub port BreakKey {
-  look() within forever -> untouched | pressed  // since the last look
+  // Says whether it has been pressed since the last look, and if so whether that showed as ^C.
+  look() within forever -> untouched | pressed(is_echoed: Bool)
 }
 
 type NoBreakKey {}
@@ -26,7 +27,7 @@ NoBreakKey is BreakKey {
 
 default BreakKey = NoBreakKey {}
 
-spec fn is_interrupted() -> Bool { BreakKey.look returned :pressed }
+spec fn is_interrupted() -> Bool { BreakKey.look returned :pressed(_) }
 
 // What a command does to the kernel.
 spec fn is_obeyed(before: Kernel, command: Command, may_end_early: Bool, after: Kernel) -> Bool {
@@ -142,7 +143,10 @@ fn Session.run<E>(edit self, ticks: Int?, print: fn(Str) fails E) {
     if @transcript.pending.size >= @print_size or turns >= print_interval {
       turns = 0
       @flush(print)
-      if BreakKey.look() is :pressed { return @transcript.announce(@kernel, "run is interrupted") }
+      if BreakKey.look() is :pressed(is_echoed) {
+        if is_echoed { @transcript.pending.add("\n") }
+        return @transcript.announce(@kernel, "run is interrupted")
+      }
     }
   }
 

@@ -126,6 +126,9 @@ fn Session.run<E>(edit self, ticks: Int?, print: fn(Str) fails E) {
     is_obeyed(old @kernel, :run(ticks), is_interrupted(), @kernel)
   }
 
+  // No tick starts once the break key has been found pressed.
+  claim before Kernel.tick(_, _) { not is_interrupted() }
+
   var events = List<Event>(), elapsed = 0, turns = 0
   while not @kernel.is_idle() {
     // Nothing but ticks has touched the kernel.

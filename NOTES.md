@@ -44,7 +44,11 @@ There are none.
   followed by `run is interrupted` on a line of its own, and the next command is taken.
 - At the prompt, Ctrl-C drops the half-typed line and gives a fresh prompt. It never cuts a later run
   short, and never changes the exit code.
-- Without `--console`, or if input or output isn't a terminal, Ctrl-C ends the program.
+- Ctrl-C does nothing during any other command. Until the script has been read, it ends the program,
+  as it does without `--console`, or if input or output isn't a terminal.
+- While a command runs, Ctrl-C doesn't make the terminal throw anything away (`stty noflsh`). So a
+  slow terminal still shows all of the transcript, and keys that were typed ahead are kept. At the
+  prompt it does, and that includes any output that the terminal has yet to show.
 - What a print typed appears in the transcript when it returns or retreats. `paper` shows it sooner.
 - Memory starts as zeros. Where texts overlap, the later one wins.
 - A task has at most 65,535 instructions, since `pc` has 16 bits.

@@ -68,6 +68,11 @@ or a sum (`greeting+7`). `pc` takes a label or an instruction's number, counted 
 | `show TASK`, `set TASK REGISTER=VALUE...` | shows or alters its registers. A running task is stopped for just that long |
 | `locks`, `paper`, `dump ADDRESS COUNT` | shows the locks, all that's been typed, or memory, and disturbs nobody |
 
+With `--console`, when input and output are both a terminal, Ctrl-C ends a `run` between ticks, even
+one in the script. The transcript says `run is interrupted`, and the next command is taken. No task
+is stopped, and no call retreats. At the prompt, Ctrl-C drops the half-typed line. Without
+`--console` or a terminal, it ends the program.
+
 The exit code is 1 for a mistake in the script or at the console, 2 for a wrong command line or
 input that can't be read, and 3 if the transcript couldn't be written, or 141 if its pipe was closed.
 
@@ -114,7 +119,9 @@ what each instruction means.
 - `stop`, `resume`, `show` and `set` change only the task that they name. They leave it the registers
   that a stop would, with just the changes that `set` gives. `show` and `set` leave it running if it
   was, and stopped if it was.
-- `run` is just its number of ticks, or fewer if no task is left running.
+- `run` is just its number of ticks. It's fewer only if no task is left running, or it found that
+  Ctrl-C had been pressed. Then it starts no other tick, and nothing but whole ticks has touched the
+  kernel. Finding that Ctrl-C was pressed is only tested.
 - `locks`, `paper` and `dump` change nothing in the kernel.
 
 The claims on commands cover those that finish and whose transcript could be written.
@@ -126,7 +133,9 @@ The claims on commands cover those that finish and whose transcript could be wri
 - That the transcript's retreats are true. On generated runs, memory and paper are rebuilt from the
   transcript alone, and each retreat's `unlocks` is compared with the locks that came free.
 - Reading scripts, the command line, the console and the exit codes. Generated tasks have labels on
-  any of their lines.
+  any of their lines, and generated scripts and console input have any mixture of line endings.
+- Ctrl-C, on a simulated terminal and on a real one (test/terminal.py, which needs Python 3).
+  Generated runs are broken into, and their transcript and kernel are compared with a counted run's.
 - A print and a copy of all memory, with a retreat after every tick, through the built program.
 
 ## What's checked as it runs

@@ -86,7 +86,8 @@ with Console(TYPISTS) as console:
 
     # The terminal echoes the key wherever it has got to.
     counted = TYPISTS + f"run {ending[1]}\n"
-    assert shown[: ending.start()].replace("^C", "") == "run\n" + transcript(counted).split("\n", 1)[1]
+    expected = transcript(counted).replace(f"* run {ending[1]}", "run")
+    assert shown[: ending.start()].replace("^C", "") == expected
 
     later = ["locks", "paper", "dump m 101", "run 50", "stop ann", "stop bob"]
     replies = "".join("* " + console.reply(f"{command}\n") for command in later)
@@ -99,7 +100,15 @@ with Console(crowd + "run\nlocks\n") as console:
     pressed = time.monotonic()
     shown = console.reply(CTRL_C)
     assert time.monotonic() - pressed < 1
-    assert re.fullmatch(r"\^C\n( *\d+)  run is interrupted\n\* locks\n\1  every lock is free\n", shown)
+    expected = r"\^C\n( *\d+)  run is interrupted\n\* locks\n\1  every lock is free\n"
+    assert re.fullmatch(expected, shown), shown
+
+# A press while another command is held up by the terminal doesn't cut the next run short.
+script = "task a\njump 0\nend\ndump 0 32768\nrun 1000000\nlocks\n"
+with Console(script) as console:
+    shown = console.read_until("0x0000")
+    shown += console.reply(CTRL_C)
+    assert shown.replace("^C", "") == transcript(script)
 
 # At the prompt, the half-typed line is dropped, even if Ctrl-D has already sent it.
 with Console("task a\njump 0\nend\n") as console:

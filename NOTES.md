@@ -10,19 +10,27 @@ There are none.
 3. However often I stop and resume a transfer, each byte is moved exactly once. A sleep, likewise,
    lasts just its number of ticks.
 4. If I edit a stopped task's registers, the resumed call obeys the new values.
-5. Stopping, altering or resuming one task changes no other task, and no byte of memory or paper.
-6. Two calls never work on the same bank or on the teletype at once, and calls never deadlock.
-7. After I break into a run, the clock, tasks, locks, memory and paper are exactly as if I had asked
-   for just the ticks that passed. No task is stopped, and no call retreats.
+5. Stopping, altering or resuming one task changes no other task, no byte of memory or paper, and no
+   unread key.
+6. Two calls never work on the same bank, the teletype or the keyboard at once, and calls never
+   deadlock.
+7. After I break into a run, the clock, tasks, locks, memory, paper and keys are exactly as if I had
+   asked for just the ticks that passed. The break stops no task, and makes no call retreat.
 8. A script gives the same transcript, or the same mistake on the same line, whichever of the three
    line endings it uses.
+9. Every key that I type is read exactly once, in the order typed, or is still unread, however the
+   readers are stopped, altered and resumed.
+10. A task that's waiting for keys holds no lock, so a visitor who walks away holds up no other task.
+11. A line lands in a lone reader's memory the same, and leaves it the same registers, however the
+    line is split among `type` commands and however often the reader is stopped.
 
 ## Other rules
 - Tasks take their turns in the script's order. A call traps, locks and starts work in one turn, so
   a restart costs no time if its locks are still free. A call with `cnt=0` takes one tick and no
   locks.
-- A call takes the teletype's lock first, then its banks' in rising order, and keeps those that it
-  has while it waits for the next.
+- A call takes the teletype's or the keyboard's lock first, then its banks' in rising order, and
+  keeps those that it has while it waits for the next. A read locks the banks of its whole block,
+  however short the line turns out to be.
 - A sleep pauses while its task is stopped, and `cnt` holds the ticks that are left.
 - A copy whose blocks overlap goes upward a byte at a time, so a destination just above the source
   repeats the first bytes. Where it's split makes no difference.
@@ -33,10 +41,24 @@ There are none.
   needs two busy locks may never start for as long as it's stopped or shown after every tick.
 - A call whose address plus count is past the end of memory faults before it moves anything. Its task
   stops at the call, and can be mended and resumed. A fault doesn't change the exit code.
-- A call that returns leaves `cnt` at 0, and its addresses just past its blocks.
+- A call that returns leaves its addresses just past the bytes that it moved, and `cnt` at 0. A read
+  also returns once it has stored a newline, and then `cnt` is the room that's left.
 - A call waits only while another task holds a lock that it needs.
+- In each of its turns, a read looks for an unread key before it tries for any lock, and retreats by
+  itself if there's none. So one that takes the last key keeps its locks until its next turn, and
+  one that's queuing for the keyboard retreats too. A fault or `cnt=0` needs no key.
+- A task that's waiting for keys is running, but is between instructions. It makes its call afresh
+  in the first turn that finds an unread key, so another reader may get the rest of its line.
+  `stop`, `show` and `set` end the wait, and `resume` doesn't.
+- One key in a tick is each read's pace. If a read returns, a later task's can take the next key in
+  the same tick.
+- `type` takes one string of any length, even an empty one. It takes no tick, and says nothing.
+- `measure` sets `cnt` to `dst` minus `src`, or to 0 if `dst` is lower.
+- No word is reserved: `type`, `keys`, `read`, `measure` and `keyboard` can name a task, a text or a
+  label.
 - A task that has halted is simply stopped. It halts again if it's resumed with the same `pc`.
-- The clock stands still while no task is running.
+- The clock stands still while no task is running, or while no key is unread and every running task
+  is waiting for keys. A `run` ends then and says which, even if its count has just run out.
 - Nothing runs until the operator says `run`, and nothing runs after the last command. `run` with no
   count doesn't end by itself if a task loops forever.
 - With `--console`, when input and output are both a terminal, Ctrl-C ends any `run`, even the
@@ -50,6 +72,7 @@ There are none.
   slow terminal still shows all of the transcript, and keys that were typed ahead are kept. At the
   prompt it does, and that includes any output that the terminal has yet to show.
 - What a print typed appears in the transcript when it returns or retreats. `paper` shows it sooner.
+  Likewise for what a read got, which is the keys themselves, whatever has overwritten them since.
 - Memory starts as zeros. Where texts overlap, the later one wins.
 - A task has at most 65,535 instructions, since `pc` has 16 bits.
 - A script is UTF-8, and nothing runs if it has a mistake. At the console, a mistake is reported and

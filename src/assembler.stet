@@ -104,12 +104,14 @@ fn parse_instruction(words: [Str], texts: Texts, labels: Labels) -> Instruction 
     ["set", ..] => :set(syntax.parse_changes(words[1..], texts, labels))
     ["jump", target] => :set(Changes { pc: syntax.parse_target(target, labels) })
     ["loop", target] => :count_down(syntax.parse_target(target, labels))
+    ["measure"] => :measure
     ["halt"] => :halt
     [word] if Service.all.first_where(service => service.mnemonic == word) is some(service) => {
       :call(service)
     }
     else => refuse(
-      "expected set REGISTER=VALUE..., jump LABEL, loop LABEL, copy, print, sleep, halt or end"
+      "expected set REGISTER=VALUE..., jump LABEL, loop LABEL, measure, "
+        + "copy, print, sleep, halt or end"
     )
   }
 }

@@ -15,7 +15,12 @@ pub type Count = u16 where it <= 40
 pub type Small = u16 where it <= 5
 pub type Who = Int where 0 <= it < 3
 
-pub type Piece = call(Service, Place, Place, Count) | load_acc(Small) | count_down(Small) | halt
+pub type Piece =
+  | call(Service, Place, Place, Count)
+  | load_acc(Small)
+  | count_down(Small)
+  | measure
+  | halt
 
 pub fn instructions(piece: Piece) -> List<Instruction> {
   match piece {
@@ -24,6 +29,7 @@ pub fn instructions(piece: Piece) -> List<Instruction> {
     }
     :load_acc(acc) => [:set(Changes { acc })]
     :count_down(target) => [:count_down(target)]
+    :measure => [:measure]
     :halt => [:halt]
   }
 }

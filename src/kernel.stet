@@ -80,7 +80,7 @@ pub spec fn is_turn(before: Kernel, id: TaskId, after: Kernel) -> Bool {
   if was is :stopped(_) { return is_now == was and has_same_data(before, after) }
 
   match program.get(start.pc) {
-    some(:set(_)) | some(:count_down(_)) => {
+    some(:set(_)) | some(:count_down(_)) | some(:measure) => {
       is_now == :ready(stepped(program, start)) and has_same_data(before, after)
     }
     some(:call(service)) if fits(service, start) => is_turn_in_call(before, id, service, after)
@@ -212,6 +212,7 @@ fn Kernel.execute(edit self, id: TaskId, edit events: List<Event>) {
   @tasks[id].state = match @tasks[id].program.get(registers.pc) {
     some(:set(changes)) => :ready(Registers { ..registers, pc: registers.pc + 1 }.changed(changes))
     some(:count_down(target)) => :ready(counted_down(registers, target))
+    some(:measure) => :ready(measured(registers))
     some(:call(service)) => trap(id, service, registers, edit events)
     some(:halt) | none => {
       events.push(Event { task: id, kind: :halted(registers) })
@@ -228,6 +229,13 @@ fn counted_down(registers: Registers, target: u16) -> Registers {
   } else {
     Registers { ..registers, pc: registers.pc + 1, acc: 0 }
   }
+}
+
+fn measured(registers: Registers) -> Registers {
+  require registers.pc < u16.max_value()
+
+  cnt = if registers.dst > registers.src { registers.dst - registers.src } else { 0 }
+  Registers { ..registers, pc: registers.pc + 1, cnt }
 }
 
 // A fault is just another clean stop: the operator can mend the registers and resume the call.

@@ -36,6 +36,13 @@ test "a loop that starts with acc at 0 falls through" {
   expect kernel.tasks[0].state == :stopped(Registers { pc: 1 })
 }
 
+test "measure takes one turn to set cnt to how far dst is above src" {
+  (src, dst, cnt) = each((u16(3), u16(10), u16(7)), (5, 5, 0), (6, 5, 0), (0, 0xffff, 0xffff))
+  var kernel = boot([[:set(Changes { src, dst, cnt: 9, acc: 4 }), :measure]])
+  kernel.run_for(2)
+  expect kernel.tasks[0].state == :ready(Registers { pc: 2, src, dst, cnt, acc: 4 })
+}
+
 test "prints take turns at the teletype" {
   var kernel = boot([one_call(:print_text, 0, 0, 5), one_call(:print_text, 23, 0, 3)])
   kernel.run_for(3)

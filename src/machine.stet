@@ -54,6 +54,7 @@ spec fn is_new_or_kept(value: u16, change: u16?, before: u16) -> Bool {
 pub type Instruction =
   | set(Changes)     // a jump is a change to pc
   | count_down(u16)  // takes 1 from acc, and jumps here unless that leaves none
+  | measure          // sets cnt to how far dst is above src
   | call(Service)
   | halt
 

@@ -16,6 +16,7 @@ pub spec fn stepped(program: Program, start: Registers) -> Registers {
       left = max(start.acc - 1, 0)
       Registers { ..start, pc: if left > 0 { target } else { start.pc + 1 }, acc: left }
     }
+    some(:measure) => Registers { ..start, pc: start.pc + 1, cnt: max(start.dst - start.src, 0) }
     some(:call(service)) if fits(service, start) => {
       units = u16(burst(service, start))
       Registers {

@@ -47,6 +47,7 @@ fn instruction_text(instruction: Instruction) -> Text {
     :set(changes) if changes.pc is some(target) => "jump {target}"
     :set(changes) => "set{changes_text(changes)}"
     :count_down(target) => "loop {target}"
+    :measure => "measure"
     :call(:copy_block) => "copy"
     :call(:print_text) => "print"
     :call(:sleep) => "sleep"

@@ -80,6 +80,10 @@ fn PlainMachine.turn(edit self, id: Int) {
       if task.registers.acc > 0 { task.registers.acc -= 1 }
       task.registers.pc = if task.registers.acc > 0 { target } else { task.registers.pc + 1 }
     }
+    some(:measure) => {
+      task.registers.pc += 1
+      task.registers.cnt = u16(max(Int(task.registers.dst) - task.registers.src, 0))
+    }
     some(:call(service)) => @turn_in_call(id, service)
   }
 }

@@ -42,7 +42,7 @@ test "a task's end may have a label" {
   expect setup.tasks[0].program == [:set(Changes { pc: 2 }), :call(:print_text)]
 }
 
-type Statement = set | jump | count_down | call(Service) | halt
+type Statement = set | jump | count_down | measure | call(Service) | halt
 type Placement = no_label | same_line | line_above | both
 
 // A line's labels have its number in their names.
@@ -60,6 +60,7 @@ fn statement_text(statement: Statement) -> Str {
     :set => "set acc=1"
     :jump => "jump 0"
     :count_down => "loop 0"
+    :measure => "measure"
     :call(service) => service.mnemonic
     :halt => "halt"
   }
@@ -101,6 +102,7 @@ test "a mistake in a text or a task names its line" {
     ("task a\nx:\nend\ntask b\njump x\nend", "5: this task has no label 'x'"),
     ("task a\nprint \"b\"\nend", "2: only a text may have a string"),
     ("task a\nsleep 5\nend", "2: expected set REGISTER=VALUE"),
+    ("task a\nmeasure src\nend", "2: expected set REGISTER=VALUE"),
   ] {
     expect mistake_in(source).starts_with(message)
   }

@@ -48,7 +48,7 @@ pub fn Setup.add_task(edit self, header: NumberedLine, body: [NumberedLine]) {
   for NumberedLine { number, line } in body {
     words = instruction_words(line)
     on_line(number, () => {
-      if line.quoted is not none { refuse("only a text may have a string") }
+      if line.quoted is not none { refuse(syntax.stray_string) }
       if not words.is_empty() { program.push(parse_instruction(words, @texts, labels)) }
     })
   }

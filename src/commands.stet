@@ -9,15 +9,22 @@ pub type Command =
   | resume(TaskId)
   | show(TaskId)
   | set(TaskId, Changes)
+  | type_keys(List<u8>)
   | dump(Block)
+  | keys
   | locks
   | paper
 
 const usage = "expected run [TICKS], stop TASK, resume TASK, show TASK, "
-  + "set TASK REGISTER=VALUE..., dump ADDRESS COUNT, locks or paper"
+  + `set TASK REGISTER=VALUE..., type "STRING", dump ADDRESS COUNT, keys, locks or paper`
 
 pub fn parse(line: Line, setup: Setup) -> Command {
-  if line.quoted is not none { refuse("only a text may have a string") }
+  if line.words.first() == "type" {
+    ([_], some(keys)) = (line.words[..], line.quoted) else refuse(`expected type "STRING"`)
+    return :type_keys(keys)
+  }
+
+  if line.quoted is not none { refuse(syntax.stray_string) }
   match line.words[..] {
     ["run"] => :run(none)
     ["run", ticks] => :run(syntax.parse_number(ticks))
@@ -34,6 +41,7 @@ pub fn parse(line: Line, setup: Setup) -> Command {
       if Int(address) + size > memory_size { refuse("the dump runs off the end of memory") }
       :dump(Block { address, size })
     }
+    ["keys"] => :keys
     ["locks"] => :locks
     ["paper"] => :paper
     else => refuse(usage)

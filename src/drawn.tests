@@ -15,6 +15,18 @@ pub type Count = u16 where it <= 40
 pub type Small = u16 where it <= 5
 pub type Who = Int where 0 <= it < 3
 
+// Any byte may be typed, but these are enough to make lines, and to tell keys apart.
+pub table Press | byte: u8 {
+  a             | 'a'
+  b             | 'b'
+  quote         | '"'
+  cr            | '\r'
+  high          | 0xff
+  newline       | '\n'
+}
+
+pub fn keys_of(presses: [Press]) -> List<u8> { presses.map(press => press.byte) }
+
 pub type Piece =
   | call(Service, Place, Place, Count)
   | load_acc(Small)

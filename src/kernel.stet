@@ -1,5 +1,6 @@
 // The kernel, which gives each task one turn in every tick of the clock.
 import ./calls { Call }
+import ./key_queue { KeyQueue }
 import ./locks { Lock, LockSet, Locks, is_needed, lock_count }
 import ./machine { Changes, Memory, Program, Registers, Service, TaskId }
 import ./meaning { burst, fits, memory_after, needs, shows_remainder, stepped, typed }
@@ -30,6 +31,7 @@ pub type Kernel {
   pub readonly tasks: List<Task>,
   pub readonly locks: Locks,
   pub readonly memory: Memory,
+  pub readonly keys: KeyQueue,
   pub readonly paper: List<u8> = [],  // all that the teletype has typed
   pub readonly clock: Size = 0,
 }
@@ -108,6 +110,7 @@ spec fn is_turn_in_call(before: Kernel, id: TaskId, service: Service, after: Ker
   shows_remainder(service, start, units, now)
     and after.memory[..] == memory_after(service, start, units, before.memory)
     and after.paper == before.paper + typed(service, start, units, before.memory)
+    and after.keys == before.keys
     and if now.cnt == 0 {
       is_now is :ready(_) and now.pc == start.pc + 1
     } else {
@@ -138,7 +141,7 @@ pub spec fn is_round(before: Kernel, count: Size, after: Kernel) -> Bool {
 }
 
 pub spec fn has_same_data(before: Kernel, after: Kernel) -> Bool {
-  after.memory == before.memory and after.paper == before.paper
+  after.memory == before.memory and after.paper == before.paper and after.keys == before.keys
 }
 
 // Whether every program, and every other task's state, is as it was.
@@ -153,6 +156,12 @@ pub spec fn changes_only_task(before: Kernel, id: TaskId, after: Kernel) -> Bool
   has_same_data(before, after) and spares_others(before, id, after) and after.clock == before.clock
 }
 
+// Whether these keys have joined the end of the unread ones, and nothing else has happened.
+pub spec fn only_adds_keys(before: Kernel, keys: [u8], after: Kernel) -> Bool {
+  after.keys.unread() == before.keys.unread() + keys
+    and after == Kernel { ..before, keys: after.keys }
+}
+
 spec fn should_hold(state: State, lock: Lock) -> Bool {
   match state {
     :stopped(_) | :ready(_) | :locking(_, none) => false
@@ -163,12 +172,19 @@ spec fn should_hold(state: State, lock: Lock) -> Bool {
 
 pub fn Kernel.new(programs: [Program], memory: Memory) -> Kernel {
   claim result.memory == memory and result.paper.is_empty() and result.clock == 0
+  claim result.keys.unread().is_empty()
   claim result.tasks.size == programs.size and every id, task in result.tasks {
     task.program == programs[id] and task.state == :ready(Registers {})
   }
 
   tasks = programs.map(program => Task { program, state: :ready(Registers {}) })
-  Kernel { tasks, locks: Locks.new(), memory }
+  Kernel { tasks, locks: Locks.new(), memory, keys: KeyQueue.new() }
+}
+
+pub fn Kernel.type_keys(edit self, keys: [u8]) {
+  claim only_adds_keys(old self, keys, self)
+
+  @keys.add(keys)
 }
 
 pub fn Kernel.is_idle(self) -> Bool { @tasks.all(task => task.state is :stopped(_)) }

@@ -1,6 +1,6 @@
 // Runs drawn scripts as the program does, from their text, and compares each command's whole reply
 // with the plain machine's.
-import ./drawn { Count, Piece, Place, Small, Who, instructions }
+import ./drawn { Count, Piece, Place, Press, Small, Who, instructions, keys_of }
 import ./machine { Changes, Instruction, Program, Service }
 import ./plain { PlainMachine, PlainTask, hex, lock_names, names, spelled }
 import ./script
@@ -12,6 +12,8 @@ type Order =
   | resume(Who)
   | show(Who)
   | set(Who, pc: Small?, src: Place?, dst: Place?, cnt: Count?, acc: Small?)
+  | type_keys(List<Press>)
+  | keys
   | locks
   | paper
 
@@ -99,6 +101,14 @@ fn Rehearsal.follow(edit self, order: Order) {
       visit(edit @plain, id, changes, "now has")
       @add("set {names[id]}{changes_text(changes)}")
     }
+    :type_keys(presses) => {
+      @plain.keys.extend(keys_of(presses))
+      @add("type \"{spelled(keys_of(presses))}\"")
+    }
+    :keys => {
+      @plain.announce("unread keys \"{spelled(@plain.keys)}\"")
+      @add("keys")
+    }
     :locks => {
       show_locks(edit @plain)
       @add("locks")
@@ -176,10 +186,10 @@ fn dump(edit plain: PlainMachine, start: Int, size: Int) {
   }
 }
 
-// Ends by showing every task, the paper and the memory that the calls were aimed at.
+// Ends by showing every task, the keys, the paper and the memory that the calls were aimed at.
 fn expect_the_same_replies(programs: [Program], steps: [Step]) {
   var rehearsal = Rehearsal.new(programs)
-  ending = [Order.locks, :stop(0), :stop(1), :stop(2), :locks, :paper]
+  ending = [Order.locks, :stop(0), :stop(1), :stop(2), :locks, :keys, :paper]
   for Step { ticks, order } in steps + ending.map(order => Step { ticks: 3, order }) {
     run(edit rehearsal.plain, ticks)
     rehearsal.add("run {ticks}")

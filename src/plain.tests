@@ -24,6 +24,7 @@ pub data PlainMachine {
   tasks: List<PlainTask>,
   memory: Memory,
   paper: List<u8> = [],
+  keys: List<u8> = [],  // the unread ones
   clock: Int = 0,
   transcript: Text = "",
 }

@@ -3,6 +3,7 @@ import ./assembler { BadLine, NumberedLine, Setup, on_line }
 import ./commands { Command }
 import ./lines { with_lf_endings }
 import ./syntax { Line }
+import ./transcript { escaped }
 
 pub data Script { setup: Setup, orders: List<Order> }
 
@@ -36,7 +37,9 @@ pub fn parse(source: Str) -> Script {
 }
 
 pub fn parse_order(line: Line, setup: Setup) -> Order {
-  Order { words: line.words.join(" "), command: commands.parse(line, setup) }
+  var words = line.words.join(" ")
+  if line.quoted is some(bytes) { words.add(" \"{escaped(bytes)}\"") }
+  Order { words, command: commands.parse(line, setup) }
 }
 
 // Leaves out lines that are blank or only a comment.

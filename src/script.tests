@@ -145,6 +145,13 @@ test "the operator may name tasks, texts and a task's own labels" {
   ]
 }
 
+test "type takes a string, and the transcript respells it" {
+  orders = parse(`type  "\x41; \"é\x0d\x0a" ; a comment` + "\ntype\"\"\nkeys").orders
+  expect orders.map(order => order.command)
+    == [:type_keys(copy "A; \"é\r\n".bytes), :type_keys([]), :keys]
+  expect orders.map(order => order.words) == [`type "A; \"\xc3\xa9\x0d\n"`, `type ""`, "keys"]
+}
+
 test "a mistake in a command names its line" {
   for (source, message) in [
     ("stop c", "8: there's no task named 'c'"),
@@ -153,6 +160,13 @@ test "a mistake in a command names its line" {
     ("run -1", "8: '-1' isn't a number that's in range"),
     ("dump 0x7fff 2", "8: the dump runs off the end of memory"),
     ("locks \"a\"", "8: only a text may have a string"),
+    ("keys \"a\"", "8: only a text may have a string"),
+    ("keys a", "8: expected run [TICKS], stop TASK"),
+    ("type", `8: expected type "STRING"`),
+    ("type hi", `8: expected type "STRING"`),
+    (`type a "b"`, `8: expected type "STRING"`),
+    (`type "a" "b"`, "8: only a comment may follow a string"),
+    (`type "a`, "8: the string has no closing quote"),
     ("go", "8: expected run [TICKS], stop TASK"),
     ("run\ntask c\nend", "9: texts and tasks go before the first command"),
   ] {

@@ -1,7 +1,7 @@
 // Carries out the operator's commands on a kernel, and writes the transcript.
 import ./assembler { Setup }
 import ./commands { Command }
-import ./kernel { Event, Kernel, apparent, changes_only_task, is_round }
+import ./kernel { Event, Kernel, apparent, changes_only_task, is_round, only_adds_keys }
 import ./machine { Changes, Registers, TaskId }
 import ./transcript { Transcript, register_text }
 
@@ -50,7 +50,8 @@ spec fn is_obeyed(before: Kernel, command: Command, may_end_early: Bool, after: 
     :set(id, changes) => {
       is_handled(before, id, changes, after) and is_stopped(after, id) == is_stopped(before, id)
     }
-    :dump(_) | :locks | :paper => after == before
+    :type_keys(keys) => only_adds_keys(before, keys, after)
+    :dump(_) | :keys | :locks | :paper => after == before
   }
 }
 
@@ -106,9 +107,11 @@ pub fn Session.obey<E>(edit self, command: Command, print: fn(Str) fails E) {
     :resume(id) => @resume(id)
     :show(id) => @visit(id, none)
     :set(id, changes) => @visit(id, changes)
+    :type_keys(keys) => @kernel.type_keys(keys)
     :dump(block) => {
       @transcript.show_memory(block.address, @kernel.memory[block.address..][..block.size])
     }
+    :keys => @transcript.show_keys(@kernel)
     :locks => @transcript.show_locks(@kernel)
     :paper => @transcript.show_paper(@kernel)
   }

@@ -156,6 +156,14 @@ test "the paper and a dump show control codes safely" {
     """
 }
 
+test "typed keys queue up, and take no tick and no paper" {
+  typing = "type \"AB\"\ntype \"\"\ntype \"\\x1b\\n\"\n"
+  expect last_reply("keys") == "     0  unread keys \"\"\n"
+  expect last_reply(typing) == ""
+  expect last_reply(typing + "keys\nkeys") == "     0  unread keys \"AB\\x1b\\n\"\n"
+  expect last_reply(typing + "paper") == "     0  the paper is blank\n"
+}
+
 // A break key that's pressed after it has been looked at this many times.
 type LateKey { looks_left: Size }
 

@@ -96,6 +96,10 @@ pub fn Transcript.show_locks(edit self, kernel: Kernel) {
   }
 }
 
+pub fn Transcript.show_keys(edit self, kernel: Kernel) {
+  @announce(kernel, "unread keys \"{escaped(kernel.keys.unread())}\"")
+}
+
 pub fn Transcript.show_paper(edit self, kernel: Kernel) {
   if kernel.paper.is_empty() { return @announce(kernel, "the paper is blank") }
   for line in (kernel.paper.strip_suffix("\n") else kernel.paper).split('\n') {
@@ -149,7 +153,7 @@ fn lock_names(set: LockSet) -> Text {
 }
 
 // Spells bytes as a script's string does, so that a task can't send the terminal control codes.
-fn escaped(bytes: [u8]) -> Text {
+pub fn escaped(bytes: [u8]) -> Text {
   var text = ""
   for byte in bytes {
     match byte {

@@ -68,7 +68,7 @@ test "stopping a print gives the teletype to the next task, and resuming types t
   var kernel = boot([one_call(:print_text, 0, 0, 5), one_call(:print_text, 23, 0, 3)])
   kernel.run_for(3)
   expect kernel.registers(0) is none
-  expect kernel.stop(0) is some(exit) and exit.released[..2] == [true, true]
+  expect kernel.stop(0) is some(exit) and exit.released[..3] == [true, false, true]
   expect kernel.registers(0) == Registers { pc: 1, src: 2, cnt: 3 }
 
   kernel.run_to_end()
@@ -80,9 +80,9 @@ test "stopping a print gives the teletype to the next task, and resuming types t
 test "a task that's stopped while it waits for a lock gives up those that it has" {
   var kernel = boot([one_call(:copy_block, 0, 100, 26), one_call(:print_text, 0, 0, 3)])
   kernel.run_for(2)
-  expect kernel.locks.owners[..2] == [1, 0]
+  expect kernel.locks.owners[..3] == [1, none, 0]
   expect kernel.stop(1) is some(exit) and exit.call.done == 0
-  expect kernel.locks.owners[..2] == [none, 0]
+  expect kernel.locks.owners[..3] == [none, none, 0]
   expect kernel.registers(1) == Registers { pc: 1, cnt: 3 }
 }
 

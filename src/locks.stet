@@ -1,15 +1,17 @@
-// The kernel's locks: one for the teletype, and one for each bank of memory.
+// The kernel's locks: one for the teletype, one for the keyboard, and one for each bank of memory.
 import ./calls { Call }
 import ./machine { TaskId, memory_size }
 import ./meaning { needs }
 
 pub const bank_size = 0x1000
-pub const lock_count = 1 + memory_size / bank_size
+pub const lock_count = first_bank + memory_size / bank_size
 
-// Calls take locks in rising order, so they can't deadlock. The teletype is first so that a print
-// which queues for it doesn't tie up any memory. Bank n has lock n + 1.
+// Calls take locks in rising order, so they can't deadlock. The devices are first so that a call
+// which queues for one doesn't tie up any memory.
 pub type Lock = Int where 0 <= it < lock_count
 pub const teletype: Lock = 0
+pub const keyboard: Lock = 1
+pub const first_bank = 2
 
 pub type LockSet = [Bool; lock_count]
 
@@ -24,9 +26,10 @@ pub fn is_needed(call: Call, lock: Lock) -> Bool {
   Call { service, caller, .. } = call
   if caller.cnt == 0 { return false }
   if lock == teletype { return service is :print_text }
+  if lock == keyboard { return false }
 
-  (service.uses_src and touches_bank(caller.src, caller.cnt, lock - 1))
-    or (service.uses_dst and touches_bank(caller.dst, caller.cnt, lock - 1))
+  (service.uses_src and touches_bank(caller.src, caller.cnt, lock - first_bank))
+    or (service.uses_dst and touches_bank(caller.dst, caller.cnt, lock - first_bank))
 }
 
 fn touches_bank(address: u16, count: u16, bank: Int) -> Bool {

@@ -21,9 +21,9 @@ fn taken_for(call: Call) -> List<Int> {
 }
 
 test "a call locks just what it touches" {
-  expect taken_for(call_of(:copy_block, 0x0ff0, 0x7ff0, 16)) == [1, 8]
-  expect taken_for(call_of(:copy_block, 0x0ff1, 0x3000, 16)) == [1, 2, 4]
-  expect taken_for(call_of(:print_text, 0x2000, 0x5000, 1)) == [teletype, 3]
+  expect taken_for(call_of(:copy_block, 0x0ff0, 0x7ff0, 16)) == [2, 9]
+  expect taken_for(call_of(:copy_block, 0x0ff1, 0x3000, 16)) == [2, 3, 5]
+  expect taken_for(call_of(:print_text, 0x2000, 0x5000, 1)) == [teletype, 4]
   expect taken_for(call_of(:print_text, 0x2001, 0, 0)).is_empty()
   expect taken_for(call_of(:sleep, 0, 0, 9)).is_empty()
 }
@@ -32,9 +32,9 @@ test "a call keeps the locks below a busy one, and takes the rest when it's rele
   var locks = Locks.new()
   wide = call_of(:copy_block, 0x1000, 0x2fff, 2)
   expect locks.acquire(0, call_of(:print_text, 0x2000, 0, 1)) is none
-  expect locks.acquire(1, wide) == 3 and locks.numbers(1) == [2]
+  expect locks.acquire(1, wide) == 4 and locks.numbers(1) == [3]
 
   locks.release(0)
-  expect locks.numbers(0).is_empty() and locks.numbers(1) == [2]
-  expect locks.acquire(1, wide) is none and locks.numbers(1) == [2, 3, 4]
+  expect locks.numbers(0).is_empty() and locks.numbers(1) == [3]
+  expect locks.acquire(1, wide) is none and locks.numbers(1) == [3, 4, 5]
 }

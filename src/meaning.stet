@@ -71,13 +71,15 @@ pub spec fn fits(service: Service, start: Registers) -> Bool {
     and (service is not :copy_block or start.dst + start.cnt <= 32768)
 }
 
-// Whether a call needs a lock: 0 for the teletype, or n + 1 for the nth 4 KiB of memory.
+// Whether a call needs a lock: 0 for the teletype, 1 for the keyboard, or n + 2 for the nth 4 KiB
+// of memory.
 pub spec fn needs(service: Service, start: Registers, lock: Int) -> Bool {
   if start.cnt == 0 or service is :sleep { return false }
   if lock == 0 { return service is :print_text }
+  if lock == 1 { return false }
 
-  spans(start.src, start.cnt, lock - 1)
-    or (service is :copy_block and spans(start.dst, start.cnt, lock - 1))
+  spans(start.src, start.cnt, lock - 2)
+    or (service is :copy_block and spans(start.dst, start.cnt, lock - 2))
 }
 
 spec fn spans(address: Int, count: Int, bank: Int) -> Bool {

@@ -52,7 +52,7 @@ fn locks_for(service: Service, registers: Registers) -> List<Int>? {
     end = Int(start) + registers.cnt
     if end > 32768 { return none }
     for address in Int(start)..end {
-      wanted.push_unique(1 + address / 4096)
+      wanted.push_unique(2 + address / 4096)
       if service is :print_text { wanted.push_unique(0) }
     }
   }
@@ -211,7 +211,13 @@ table mnemonic(service: Service) -> Str {
 pub fn hex(address: Int) -> Text { "0x" + address.hex(4) }
 
 pub fn lock_names(locks: [Int]) -> Text {
-  locks.map(lock => if lock == 0 { Text("tty") } else { "bank {lock - 1}" }).join(", ")
+  locks
+    .map(lock => match lock {
+      0 => Text("tty")
+      1 => "keyboard"
+      else => "bank {lock - 2}"
+    })
+    .join(", ")
 }
 
 pub fn spelled(bytes: [u8]) -> Text {

@@ -1,6 +1,6 @@
 // Words what happens on the machine. Each line has the tick, whom it's about, and what they did.
 import ./kernel { Event, Exit, Kernel }
-import ./locks { Lock, LockSet, teletype }
+import ./locks { Lock, LockSet, first_bank, keyboard, teletype }
 import ./machine { Registers, Service, TaskId }
 
 pub type Transcript {
@@ -138,7 +138,9 @@ fn arguments(service: Service, registers: Registers) -> Text {
 fn hex(address: Int) -> Text { "0x{address.hex(4)}" }
 
 fn lock_name(lock: Lock) -> Text {
-  if lock == teletype { "tty" } else { "bank {lock - 1}" }
+  if lock == teletype { return "tty" }
+  if lock == keyboard { return "keyboard" }
+  "bank {lock - first_bank}"
 }
 
 fn lock_names(set: LockSet) -> Text {

@@ -111,7 +111,7 @@ fn parse_instruction(words: [Str], texts: Texts, labels: Labels) -> Instruction 
     }
     else => refuse(
       "expected set REGISTER=VALUE..., jump LABEL, loop LABEL, measure, "
-        + "copy, print, sleep, halt or end"
+        + "copy, print, read, sleep, halt or end"
     )
   }
 }

@@ -2,6 +2,7 @@
 //
 // A call leaves its caller's registers alone while it works, and only counts what it has done. On
 // the way out, all of the new registers are worked out from that one count, so they can't disagree.
+import ./key_queue { KeyQueue }
 import ./machine { Memory, Registers, Service, memory_size }
 import ./meaning { burst, copied, fits, memory_after, shows_remainder, typed }
 
@@ -9,6 +10,7 @@ pub type Call {
   pub readonly service: Service,
   pub readonly caller: Registers,  // as the trap left them, with pc already past the call
   pub readonly done: u16 = 0,
+  pub readonly has_newline: Bool = false,  // whether a read has stored one
 }
   claim @caller.pc >= 1 and @done <= @caller.cnt
   claim is_in_memory(@service, @caller)
@@ -30,10 +32,14 @@ pub fn enter(service: Service, registers: Registers) -> Call? {
   Call { service, caller: Registers { ..registers, pc: registers.pc + 1 } }
 }
 
-pub fn Call.is_finished(self) -> Bool { @done == @caller.cnt }
+pub fn Call.is_finished(self) -> Bool { @done == @caller.cnt or @has_newline }
+
+pub fn Call.needs_key(self) -> Bool { @service is :read_keys and not @is_finished() }
 
 // Does one tick's work.
-pub fn Call.work(edit self, edit memory: Memory, edit paper: List<u8>) {
+pub fn Call.work(edit self, edit memory: Memory, edit paper: List<u8>, edit keys: KeyQueue) {
+  require keys.has_unread() or not @needs_key()
+
   // It does what a new call would, if that were made with the registers that a retreat shows.
   spec start = (old self).retreat()
   spec units = burst(old @service, start)
@@ -42,10 +48,14 @@ pub fn Call.work(edit self, edit memory: Memory, edit paper: List<u8>) {
   claim paper == old paper + typed(@service, start, units, old memory)
 
   amount = min(@caller.cnt - @done, @service.rate)
-  from = Int(@caller.src) + @done
+  (from, to) = (Int(@caller.src) + @done, Int(@caller.dst) + @done)
   match @service {
-    :copy_block => copy_upward(edit memory, from, Int(@caller.dst) + @done, amount)
+    :copy_block => copy_upward(edit memory, from, to, amount)
     :print_text => paper.extend(memory[from..from + amount])
+    :read_keys => if amount > 0 {
+      memory[to] = keys.read_key()
+      @has_newline = memory[to] == '\n'
+    }
     :sleep => {}
   }
 

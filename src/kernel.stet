@@ -7,8 +7,9 @@ import ./meaning { burst, fits, memory_after, needs, shows_remainder, stepped, t
 
 pub type State =
   | stopped(Registers)
-  | ready(Registers)      // between instructions
-  | locking(Call, Lock?)  // with the lock that it found busy, if it has tried yet
+  | ready(Registers)          // between instructions
+  | awaiting_keys(Registers)  // between instructions too, with pc at a read
+  | locking(Call, Lock?)      // with the lock that it found busy, if it has tried yet
   | working(Call)
 
 pub data Task { program: Program, state: State }
@@ -21,11 +22,13 @@ pub type EventKind =
   | blocked(Lock, owner: TaskId)
   | locked(LockSet)
   | returned(Exit)
+  | ran_out_of_keys(Exit)
   | faulted(Service, Registers)
   | halted(Registers)
 
-// How a call ended. What a print typed is the last `call.done` bytes before `paper_end`.
-pub data Exit { call: Call, released: LockSet, paper_end: Size }
+// How a call ended. What a print typed is the last `call.done` bytes before `paper_end`, and what a
+// read got is the last that were typed before `keys_end`.
+pub data Exit { call: Call, released: LockSet, paper_end: Size, keys_end: Size }
 
 pub type Kernel {
   pub readonly tasks: List<Task>,
@@ -67,7 +70,7 @@ pub type Kernel {
 // The registers that a task would show if it were stopped now.
 pub spec fn apparent(state: State) -> Registers {
   match state {
-    :stopped(registers) | :ready(registers) => registers
+    :stopped(registers) | :ready(registers) | :awaiting_keys(registers) => registers
     :locking(call, _) | :working(call) => call.retreat()
   }
 }
@@ -164,7 +167,7 @@ pub spec fn only_adds_keys(before: Kernel, keys: [u8], after: Kernel) -> Bool {
 
 spec fn should_hold(state: State, lock: Lock) -> Bool {
   match state {
-    :stopped(_) | :ready(_) | :locking(_, none) => false
+    :stopped(_) | :ready(_) | :awaiting_keys(_) | :locking(_, none) => false
     :locking(call, some(awaited)) => lock < awaited and is_needed(call, lock)
     :working(call) => is_needed(call, lock)
   }
@@ -217,6 +220,7 @@ fn Kernel.give_turn(edit self, id: TaskId, edit events: List<Event>) {
   claim never panics
 
   @execute(id, edit events)
+  @look_for_key(id, edit events)
   @take_locks(id, edit events)
   @work(id, edit events)
 }
@@ -224,7 +228,12 @@ fn Kernel.give_turn(edit self, id: TaskId, edit events: List<Event>) {
 fn Kernel.execute(edit self, id: TaskId, edit events: List<Event>) {
   require id < @tasks.size
 
-  :ready(registers) = @tasks[id].state else return
+  registers = match @tasks[id].state {
+    :ready(current) => current
+    :awaiting_keys(current) if @keys.has_unread() => current
+    else => return
+  }
+
   @tasks[id].state = match @tasks[id].program.get(registers.pc) {
     some(:set(changes)) => :ready(Registers { ..registers, pc: registers.pc + 1 }.changed(changes))
     some(:count_down(target)) => :ready(counted_down(registers, target))
@@ -267,6 +276,23 @@ fn trap(id: TaskId, service: Service, registers: Registers, edit events: List<Ev
   :locking(call, none)
 }
 
+// A read never waits for a person inside the kernel. If there's no key, it retreats by itself.
+fn Kernel.look_for_key(edit self, id: TaskId, edit events: List<Event>) {
+  require id < @tasks.size
+
+  if @keys.has_unread() { return }
+  if @tasks[id].state is :locking(call, _) | :working(call) and call.needs_key() {
+    exit = @exit_of(id, call)
+    @locks.release(id)
+    @tasks[id].state = :awaiting_keys(exit.call.retreat())
+    events.push(Event { task: id, kind: :ran_out_of_keys(exit) })
+  }
+}
+
+fn Kernel.exit_of(self, id: TaskId, call: Call) -> Exit {
+  Exit { call, released: @locks.held_by(id), paper_end: @paper.size, keys_end: @keys.read_count }
+}
+
 fn Kernel.take_locks(edit self, id: TaskId, edit events: List<Event>) {
   require id < @tasks.size
 
@@ -287,10 +313,10 @@ fn Kernel.work(edit self, id: TaskId, edit events: List<Event>) {
   require id < @tasks.size
 
   if edit @tasks[id].state is :working(call) {
-    call.work(edit @memory, edit @paper)
+    call.work(edit @memory, edit @paper, edit @keys)
     if not call.is_finished() { return }
 
-    exit = Exit { call, released: @locks.held_by(id), paper_end: @paper.size }
+    exit = @exit_of(id, copy call)
     @locks.release(id)
     @tasks[id].state = :ready(exit.call.leave())
     events.push(Event { task: id, kind: :returned(exit) })
@@ -306,20 +332,21 @@ pub fn Kernel.stop(edit self, id: TaskId) -> Exit? {
 
   // The transcript is told of every retreat, and of just the locks that it freed.
   claim match (old @tasks)[id].state {
-    :stopped(_) | :ready(_) => result is none
+    :stopped(_) | :ready(_) | :awaiting_keys(_) => result is none
     :locking(call, _) | :working(call) => result is some(exit)
       and exit.call == call
       and exit.paper_end == @paper.size
+      and exit.keys_end == @keys.read_count
       and every lock in 0..lock_count { exit.released[lock] == ((old @locks).owners[lock] == id) }
   }
 
   match @tasks[id].state {
-    :stopped(registers) | :ready(registers) => {
+    :stopped(registers) | :ready(registers) | :awaiting_keys(registers) => {
       @tasks[id].state = :stopped(registers)
       none
     }
     :locking(call, _) | :working(call) => {
-      exit = Exit { call, released: @locks.held_by(id), paper_end: @paper.size }
+      exit = @exit_of(id, call)
       @locks.release(id)
       @tasks[id].state = :stopped(exit.call.retreat())
       exit

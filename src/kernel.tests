@@ -99,7 +99,9 @@ test "a resumed call obeys altered registers" {
 
 test "a stop after every tick costs a lone task nothing" {
   programs = [one_call(each(Service.all), 1, 3, each(u16(0), 1, 8, 9, 25))]
-  var calm = boot(programs), pestered = boot(programs)
+  var calm = boot(programs)
+  calm.type_keys(alphabet)
+  var pestered = copy calm
   calm.run_to_end()
   while not pestered.is_idle() {
     _ = pestered.stop(0)
@@ -116,4 +118,17 @@ test "a sleep doesn't go on while its task is stopped" {
   _ = kernel.stop(0)
   kernel.run_for(100)
   expect kernel.registers(0) == Registers { pc: 1, cnt: 6 }
+}
+
+test "a read that runs out of keys lets go of its locks, and goes on when there are more" {
+  var kernel = boot([one_call(:read_keys, 0, 100, 9)])
+  kernel.type_keys("AB")
+  kernel.run_for(each(4, 50))
+  expect kernel.tasks[0].state == :awaiting_keys(Registers { pc: 1, dst: 102, cnt: 7 })
+  expect kernel.locks.owners.all(owner => owner is none)
+
+  kernel.type_keys("C\nD")
+  kernel.run_for(2)
+  expect kernel.tasks[0].state == :ready(Registers { pc: 2, dst: 104, cnt: 5 })
+  expect kernel.memory[100..105] == "ABC\n\0".bytes and kernel.keys.unread() == "D".bytes
 }

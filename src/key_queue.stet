@@ -10,3 +10,12 @@ pub fn KeyQueue.new() -> KeyQueue { KeyQueue {} }
 pub fn KeyQueue.unread(self) -> [u8] { @typed[@read_count..] }
 
 pub fn KeyQueue.add(edit self, keys: [u8]) { @typed.extend(keys) }
+
+pub fn KeyQueue.has_unread(self) -> Bool { @read_count < @typed.size }
+
+pub fn KeyQueue.read_key(edit self) -> u8 {
+  require @has_unread()
+
+  @read_count += 1
+  @typed[@read_count - 1]
+}

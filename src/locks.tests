@@ -25,6 +25,8 @@ test "a call locks just what it touches" {
   expect taken_for(call_of(:copy_block, 0x0ff1, 0x3000, 16)) == [2, 3, 5]
   expect taken_for(call_of(:print_text, 0x2000, 0x5000, 1)) == [teletype, 4]
   expect taken_for(call_of(:print_text, 0x2001, 0, 0)).is_empty()
+  expect taken_for(call_of(:read_keys, 0x5000, 0x0fff, 2)) == [keyboard, 2, 3]
+  expect taken_for(call_of(:read_keys, 0, 0, 0)).is_empty()
   expect taken_for(call_of(:sleep, 0, 0, 9)).is_empty()
 }
 

@@ -16,10 +16,12 @@ pub data Registers {
   acc: u16 = 0,  // the counter of `loop`, which no call touches
 }
 
-// The system calls. Each works through `cnt` units, at `rate` of them in a tick.
+// The system calls. Each works through `cnt` units, at `rate` of them in a tick, though a read ends
+// early at a newline.
 pub table Service | mnemonic: Str | uses_src: Bool | uses_dst: Bool | rate: u16 | unit: Str {
   copy_block      | "copy"        | true           | true           | 8         | "byte"
   print_text      | "print"       | true           | false          | 1         | "byte"
+  read_keys       | "read"        | false          | true           | 1         | "byte"
   sleep           | "sleep"       | false          | false          | 1         | "tick"
 }
 

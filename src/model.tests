@@ -1,5 +1,5 @@
 // Compares the kernel with the plain machine.
-import ./drawn { Count, Piece, Place, Small, Who, instructions }
+import ./drawn { Count, Piece, Place, Press, Small, Who, instructions, keys_of }
 import ./kernel { Event, Kernel }
 import ./machine { Changes, Memory, Program }
 import ./plain { PlainMachine, PlainTask }
@@ -8,6 +8,7 @@ type Step =
   | run(Small)
   | stop(Who)
   | resume(Who)
+  | type_keys(List<Press>)
   | pester(Who, ticks: Small)
   | alter(Who, pc: Small?, src: Place?, dst: Place?, cnt: Count?)
 
@@ -41,9 +42,10 @@ fn Pair.resume(edit self, id: Who) {
 }
 
 fn Pair.expect_agreement(self) {
-  expect @real.paper == @plain.paper
+  expect @real.paper == @plain.paper and @real.keys.unread() == @plain.keys
   for id, task in @plain.tasks {
     expect @real.registers(id) == if task.is_stopped { task.registers } else { none }
+    expect (@real.tasks[id].state is :awaiting_keys(_)) == task.waits_for_keys
     for lock, owner in @real.locks.owners { expect (owner == id) == task.held.has(lock) }
   }
 }
@@ -58,6 +60,10 @@ test "three tasks and an operator agree with the plain machine" (
       :run(ticks) => pair.run(ticks)
       :stop(id) => pair.stop(id)
       :resume(id) => pair.resume(id)
+      :type_keys(presses) => {
+        pair.real.type_keys(keys_of(presses))
+        pair.plain.keys.extend(keys_of(presses))
+      }
       :pester(id, ticks) => for _ in 0..ticks {
         pair.run(1)
         pair.stop(id)

@@ -20,7 +20,7 @@ pub spec fn replayed(first: Media, moves: [Move]) -> Media {
       Media { ..before, memory: before.memory.with_item_at(move.dst, byte) }
     }
     :print_text => Media { ..before, paper: before.paper + [byte] }
-    :copy_block | :sleep => before
+    :copy_block | :read_keys | :sleep => before
   }
 }
 

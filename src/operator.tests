@@ -52,6 +52,7 @@ fn instruction_text(instruction: Instruction) -> Text {
     :measure => "measure"
     :call(:copy_block) => "copy"
     :call(:print_text) => "print"
+    :call(:read_keys) => "read"
     :call(:sleep) => "sleep"
     :halt => "halt"
   }
@@ -84,7 +85,7 @@ fn Rehearsal.follow(edit self, order: Order) {
     }
     :stop(id) => {
       @plain.stop(id)
-      describe(edit @plain, id, "is stopped at")
+      @plain.describe(id, "is stopped at")
       @add("stop {names[id]}")
     }
     :resume(id) => {
@@ -140,16 +141,8 @@ fn visit(edit plain: PlainMachine, id: Who, changes: Changes, verb: Str) {
   was_stopped = plain.tasks[id].is_stopped
   plain.stop(id)
   plain.alter(id, changes)
-  describe(edit plain, id, verb)
+  plain.describe(id, verb)
   if not was_stopped { resume(edit plain, id) }
-}
-
-fn describe(edit plain: PlainMachine, id: Who, verb: Str) {
-  now = plain.tasks[id].registers
-  plain.say(
-    id,
-    "{verb} pc={now.pc} src={hex(now.src)} dst={hex(now.dst)} cnt={now.cnt} acc={now.acc}",
-  )
 }
 
 fn show_locks(edit plain: PlainMachine) {
@@ -159,6 +152,8 @@ fn show_locks(edit plain: PlainMachine) {
     if task.call is some(call) and call.awaited is some(lock) {
       plain.say(id, "is waiting for {lock_names([lock])}")
     }
+
+    if task.waits_for_keys { plain.say(id, "is waiting for keys") }
   }
 }
 

@@ -7,6 +7,7 @@ pub data PlainTask {
   program: Program,
   registers: Registers = Registers {},
   is_stopped: Bool = false,
+  waits_for_keys: Bool = false,
   call: PlainCall? = none,
   held: List<Int> = [],
 }
@@ -18,6 +19,7 @@ pub data PlainCall {
   awaited: Int? = none,
   moved: Int = 0,
   typed: List<u8> = [],
+  got: List<u8> = [],
 }
 
 pub data PlainMachine {
@@ -44,6 +46,7 @@ fn locks_for(service: Service, registers: Registers) -> List<Int>? {
   starts: List<u16> = match service {
     :copy_block => [registers.src, registers.dst]
     :print_text => [registers.src]
+    :read_keys => [registers.dst]
     :sleep => []
   }
 
@@ -54,6 +57,7 @@ fn locks_for(service: Service, registers: Registers) -> List<Int>? {
     for address in Int(start)..end {
       wanted.push_unique(2 + address / 4096)
       if service is :print_text { wanted.push_unique(0) }
+      if service is :read_keys { wanted.push_unique(1) }
     }
   }
 
@@ -67,7 +71,8 @@ pub fn PlainMachine.tick(edit self) {
 
 fn PlainMachine.turn(edit self, id: Int) {
   edit task = @tasks[id]
-  if task.is_stopped { return }
+  if task.is_stopped or (task.waits_for_keys and @keys.is_empty()) { return }
+  task.waits_for_keys = false
   match task.program.get(task.registers.pc) {
     some(:halt) | none => {
       task.is_stopped = true
@@ -91,9 +96,15 @@ fn PlainMachine.turn(edit self, id: Int) {
 
 fn PlainMachine.turn_in_call(edit self, id: Int, service: Service) {
   var call = @tasks[id].call.take() else @begin_call(id, service) else return
+  if service is :read_keys and @tasks[id].registers.cnt > 0 and @keys.is_empty() {
+    @report_retreat(id, call)
+    @tasks[id].waits_for_keys = true
+    return @describe(id, "waits for keys at")
+  }
+
   if @take_locks(id, edit call) {
     @move_bytes(id, edit call)
-    if @tasks[id].registers.cnt == 0 {
+    if @tasks[id].registers.cnt == 0 or call.got.has(10) {
       @tasks[id].registers.pc += 1
       @say(id, "returns from {mnemonic(service)}")
       return @end_call(id, call)
@@ -108,6 +119,7 @@ fn PlainMachine.begin_call(edit self, id: Int, service: Service) -> PlainCall? {
   words = match service {
     :copy_block => "copy src={hex(start.src)} dst={hex(start.dst)} cnt={start.cnt}"
     :print_text => "print src={hex(start.src)} cnt={start.cnt}"
+    :read_keys => "read dst={hex(start.dst)} cnt={start.cnt}"
     :sleep => "sleep cnt={start.cnt}"
   }
 
@@ -155,7 +167,14 @@ fn PlainMachine.move_bytes(edit self, id: Int, edit call: PlainCall) {
       call.typed.push(@memory[registers.src])
     }
 
-    if call.service is not :sleep { registers.src += 1 }
+    if call.service is :read_keys {
+      key = @keys.remove(0)
+      @memory[registers.dst] = key
+      call.got.push(key)
+      registers.dst += 1
+    }
+
+    if call.service is :copy_block | :print_text { registers.src += 1 }
     registers.cnt -= 1
     call.moved += 1
   }
@@ -163,13 +182,18 @@ fn PlainMachine.move_bytes(edit self, id: Int, edit call: PlainCall) {
 
 fn PlainMachine.end_call(edit self, id: Int, call: PlainCall) {
   if not call.typed.is_empty() { @add_detail("typed \"{spelled(call.typed)}\"") }
+  if not call.got.is_empty() { @add_detail("got \"{spelled(call.got)}\"") }
   if not @tasks[id].held.is_empty() { @add_detail("unlocks {lock_names(@tasks[id].held)}") }
   @tasks[id].held.clear()
 }
 
 pub fn PlainMachine.stop(edit self, id: Int) {
   @tasks[id].is_stopped = true
-  call = @tasks[id].call.take() else return
+  @tasks[id].waits_for_keys = false
+  if @tasks[id].call.take() is some(call) { @report_retreat(id, call) }
+}
+
+fn PlainMachine.report_retreat(edit self, id: Int, call: PlainCall) {
   (start, now) = (call.start, @tasks[id].registers)
   unit = (if call.service is :sleep { "tick" } else { "byte" })
     + if start.cnt == 1 { "" } else { "s" }
@@ -178,8 +202,14 @@ pub fn PlainMachine.stop(edit self, id: Int) {
 
   var moves = "pc {now.pc + 1} -> {now.pc}"
   if call.moved > 0 {
-    if call.service is not :sleep { moves.add(", src {hex(start.src)} -> {hex(now.src)}") }
-    if call.service is :copy_block { moves.add(", dst {hex(start.dst)} -> {hex(now.dst)}") }
+    if call.service is :copy_block | :print_text {
+      moves.add(", src {hex(start.src)} -> {hex(now.src)}")
+    }
+
+    if call.service is :copy_block | :read_keys {
+      moves.add(", dst {hex(start.dst)} -> {hex(now.dst)}")
+    }
+
     moves.add(", cnt {start.cnt} -> {now.cnt}")
   }
 
@@ -188,6 +218,11 @@ pub fn PlainMachine.stop(edit self, id: Int) {
 
 pub fn PlainMachine.alter(edit self, id: Int, changes: Changes) {
   apply(edit @tasks[id].registers, changes)
+}
+
+pub fn PlainMachine.describe(edit self, id: Int, verb: Str) {
+  now = @tasks[id].registers
+  @say(id, "{verb} pc={now.pc} src={hex(now.src)} dst={hex(now.dst)} cnt={now.cnt} acc={now.acc}")
 }
 
 pub fn PlainMachine.say(edit self, id: Int, message: Str) {
@@ -205,6 +240,7 @@ fn PlainMachine.add_detail(edit self, message: Str) {
 table mnemonic(service: Service) -> Str {
   :copy_block => "copy"
   :print_text => "print"
+  :read_keys  => "read"
   :sleep      => "sleep"
 }
 

@@ -45,6 +45,11 @@ pub fn Transcript.report(edit self, kernel: Kernel, event: Event) {
       @say(kernel, task, "returns from {exit.call.service.mnemonic}")
       @add_exit(kernel, exit)
     }
+    :ran_out_of_keys(exit) => {
+      registers = exit.call.retreat()
+      @report_retreat(kernel, task, exit, registers)
+      @say(kernel, task, "waits for keys at {register_text(registers)}")
+    }
     :faulted(service, registers) => {
       call = "{service.mnemonic} {arguments(service, registers)}"
       @say(kernel, task, "FAULTS at pc={registers.pc}: {call} runs off the end of memory")
@@ -82,6 +87,11 @@ fn Transcript.add_exit(edit self, kernel: Kernel, exit: Exit) {
     )
   }
 
+  if exit.call.service is :read_keys and exit.call.done > 0 {
+    got = kernel.keys.typed[exit.keys_end - exit.call.done..exit.keys_end]
+    @add_detail("got \"{escaped(got)}\"")
+  }
+
   if exit.released.has(true) { @add_detail("unlocks {lock_names(exit.released)}") }
 }
 
@@ -93,6 +103,8 @@ pub fn Transcript.show_locks(edit self, kernel: Kernel) {
     if kernel.tasks[task].state is :locking(_, some(lock)) {
       @say(kernel, task, "is waiting for {lock_name(lock)}")
     }
+
+    if kernel.tasks[task].state is :awaiting_keys(_) { @say(kernel, task, "is waiting for keys") }
   }
 }
 

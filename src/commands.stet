@@ -4,7 +4,7 @@ import ./machine { Changes, TaskId, memory_size }
 import ./syntax { Block, Line, refuse }
 
 pub type Command =
-  | run(ticks: Int?)  // with none, until every task has stopped
+  | run(ticks: Int?)  // with none, until every task has stopped or is out of keys
   | stop(TaskId)
   | resume(TaskId)
   | show(TaskId)

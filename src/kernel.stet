@@ -190,7 +190,12 @@ pub fn Kernel.type_keys(edit self, keys: [u8]) {
   @keys.add(keys)
 }
 
-pub fn Kernel.is_idle(self) -> Bool { @tasks.all(task => task.state is :stopped(_)) }
+// Whether nothing can happen until the operator does something.
+pub fn Kernel.is_idle(self) -> Bool {
+  @tasks.all(task => {
+    task.state is :stopped(_) or (task.state is :awaiting_keys(_) and not @keys.has_unread())
+  })
+}
 
 pub fn Kernel.tick(edit self, edit events: List<Event>) {
   claim is_round(old self, @tasks.size, self) and @clock == old @clock + 1

@@ -121,14 +121,25 @@ fn Rehearsal.follow(edit self, order: Order) {
   }
 }
 
-fn is_idle(plain: PlainMachine) -> Bool { plain.tasks.all(task => task.is_stopped) }
+// Says why a run ends here, if it does.
+fn reason_to_end(plain: PlainMachine) -> Str? {
+  running = plain.tasks.count(task => not task.is_stopped)
+  if running == 0 { return "no task is running" }
+  if plain.keys.is_empty() and plain.tasks.count(task => task.waits_for_keys) == running {
+    return "every running task is waiting for keys"
+  }
+
+  none
+}
+
+fn is_idle(plain: PlainMachine) -> Bool { reason_to_end(plain) is not none }
 
 fn run(edit plain: PlainMachine, ticks: Int) {
   for _ in 0..ticks {
     if not is_idle(plain) { plain.tick() }
   }
 
-  if is_idle(plain) { plain.announce("no task is running") }
+  if reason_to_end(plain) is some(reason) { plain.announce(Text(reason)) }
 }
 
 fn resume(edit plain: PlainMachine, id: Who) {
@@ -218,6 +229,25 @@ test "a drawn script gets the plain machine's transcript" (
   expect_the_same_replies(pieces.map(each_task => Program(each_task.flat_map(instructions))), steps)
 }
 
+// Few of the scripts above have readers that meet. In these, every task ends with a read and starts
+// again, and keys are typed before every step.
+test "drawn readers get the plain machine's transcript" (
+  pieces: [(Piece, Place, Count); 3],
+  steps: List<(List<Press>, Step)>,
+) {
+  programs = pieces.map(((first, dst, cnt)) => {
+    Program(
+      [first, :call(:read_keys, :bottom, dst, cnt), :measure].flat_map(instructions)
+        + [:set(Changes { pc: 0 })]
+    )
+  })
+
+  expect_the_same_replies(programs, steps.flat_map(((presses, step)) => [
+    Step { ticks: 1, order: :type_keys(presses) },
+    step,
+  ]))
+}
+
 type Ticks = Int where 0 <= it <= 12_000
 
 // The other drawn numbers are small. These have up to five digits, and so do the clock and the
@@ -230,6 +260,7 @@ test "large numbers are written as the plain machine writes them" (
 ) {
   program = Program([:set(Changes { cnt, acc }), :call(service)])
   var rehearsal = Rehearsal.new([program, program, program])
+  rehearsal.follow(:type_keys(List.filled(if service is :read_keys { ticks } else { 0 }, Press.a)))
   for order in [Order.show(0), :stop(1), :locks] {
     run(edit rehearsal.plain, ticks)
     rehearsal.add("run {ticks}")

@@ -35,7 +35,7 @@ spec fn is_obeyed(before: Kernel, command: Command, may_end_early: Bool, after: 
     :run(limit) => {
       ticks = after.clock - before.clock
       is_run(before, ticks, after)
-        and (ticks == limit or is_all_stopped(after) or may_end_early)
+        and (ticks == limit or is_at_rest(after) or may_end_early)
         and if limit is some(most) and most >= 0 { ticks <= most }
     }
     :stop(id) => is_handled(before, id, Changes {}, after) and is_stopped(after, id)
@@ -55,13 +55,13 @@ spec fn is_obeyed(before: Kernel, command: Command, may_end_early: Bool, after: 
   }
 }
 
-// Whether just that many ticks have passed, each with some task running.
+// Whether just that many ticks have passed, and the machine wasn't at rest before any of them.
 spec fn is_run(before: Kernel, ticks: Int, after: Kernel) -> Bool {
   if ticks <= 0 { return after == before }
 
   any middle: Kernel {
     is_run(before, ticks - 1, middle)
-      and not is_all_stopped(middle)
+      and not is_at_rest(middle)
       and is_round(middle, middle.tasks.size, after)
   }
 }
@@ -77,8 +77,11 @@ spec fn is_stopped(kernel: Kernel, id: TaskId) -> Bool {
   id < kernel.tasks.size and kernel.tasks[id].state is :stopped(_)
 }
 
-spec fn is_all_stopped(kernel: Kernel) -> Bool {
-  every task in kernel.tasks { task.state is :stopped(_) }
+// Whether no task is running, or no key is unread and every running task is waiting for keys.
+spec fn is_at_rest(kernel: Kernel) -> Bool {
+  (every task in kernel.tasks { task.state is :stopped(_) })
+    or (kernel.keys.unread().is_empty()
+      and every task in kernel.tasks { task.state is :stopped(_) | :awaiting_keys(_) })
 }
 
 pub fn Session.new(setup: Setup, print_size: Size = batch_print_size) -> Session {
@@ -156,7 +159,11 @@ fn Session.run<E>(edit self, ticks: Int?, print: fn(Str) fails E) {
     }
   }
 
-  @transcript.announce(@kernel, "no task is running")
+  if @kernel.tasks.all(task => task.state is :stopped(_)) {
+    @transcript.announce(@kernel, "no task is running")
+  } else {
+    @transcript.announce(@kernel, "every running task is waiting for keys")
+  }
 }
 
 fn Session.stop(edit self, id: TaskId) {

@@ -1,4 +1,4 @@
-import ./drawn { Count, Piece, Place, Small, Who, instructions }
+import ./drawn { Count, Piece, Place, Press, Small, Who, instructions, keys_of }
 import ./machine { Memory, Program }
 import ./plain { lock_names, names }
 import ./script
@@ -164,6 +164,16 @@ test "typed keys queue up, and take no tick and no paper" {
   expect last_reply(typing + "paper") == "     0  the paper is blank\n"
 }
 
+const lone_reader = "task ann\nset dst=0x1000 cnt=9\nread\nend\n"
+
+test "a run ends when every running task is waiting for keys, and the clock stands still" {
+  ending = "     2  every running task is waiting for keys\n"
+  expect last_reply(each("run", "run 2", "run 9"), lone_reader).ends_with(ending)
+  expect last_reply("run\n" + each("run", "run 0", "type \"\"\nrun 9"), lone_reader) == ending
+  expect last_reply("run\ntype \"A\"\nrun 0", lone_reader) == ""
+  expect last_reply("run\nstop ann\nrun", lone_reader) == "     2  no task is running\n"
+}
+
 // A break key that's pressed after it has been looked at this many times.
 type LateKey { looks_left: Size }
 
@@ -185,8 +195,9 @@ test "an interrupted run leaves all as a run of the ticks that passed would" (
   pieces: [List<Piece>; 3],
   looks: Count,
   has_count: Bool,
+  presses: List<Press>,
 ) {
-  // Each task goes back to its top, so only a halt or a fault ends it.
+  // Each task goes back to its top, so only a halt, a fault or a lack of keys ends the run.
   programs = pieces.map(each_task => {
     Program(each_task.flat_map(instructions) + [:set(Changes { pc: 0 })])
   })
@@ -194,6 +205,7 @@ test "an interrupted run leaves all as a run of the ticks that passed would" (
   var memory: Memory = [0; 32768]
   for address in 0..memory.size { memory[address] = u8(address % 251) }
   var counted = Session { kernel: Kernel.new(programs, memory), transcript: Transcript.new(names) }
+  counted.kernel.type_keys(keys_of(presses))
 
   // This one looks at the key after every tick.
   var interrupted = Session { ..counted, print_size: 0 }
@@ -205,8 +217,10 @@ test "an interrupted run leaves all as a run of the ticks that passed would" (
   var expected = counted.reply_to(:run(ticks))
   if counted.kernel.clock == ticks {
     clock = "{ticks}".pad_start(6)
-    expected =
-      expected.trim_suffix("{clock}  no task is running\n") + "{clock}  run is interrupted\n"
+    expected = expected
+        .trim_suffix("{clock}  no task is running\n")
+        .trim_suffix("{clock}  every running task is waiting for keys\n")
+      + "{clock}  run is interrupted\n"
   }
 
   expect reply == expected and interrupted.kernel == counted.kernel

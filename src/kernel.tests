@@ -1,3 +1,4 @@
+import ./drawn { Count, Press }
 import ./machine { memory_size }
 
 const alphabet = "abcdefghijklmnopqrstuvwxyz"
@@ -131,4 +132,29 @@ test "a read that runs out of keys lets go of its locks, and goes on when there 
   kernel.run_for(2)
   expect kernel.tasks[0].state == :ready(Registers { pc: 2, dst: 104, cnt: 5 })
   expect kernel.memory[100..105] == "ABC\n\0".bytes and kernel.keys.unread() == "D".bytes
+}
+
+type Pause = Int where 0 <= it <= 3
+
+// Each key is typed by itself. Then some ticks pass, and the reader may be stopped.
+test "a line lands the same, however it's typed and its reader is stopped" (
+  typing: List<(Press, Pause, Bool)>,
+  cnt: Count,
+) {
+  var calm = boot([one_call(:read_keys, 7, 0x0ffe, cnt)])
+  var pestered = copy calm
+  calm.type_keys(typing.map(((press, _, _)) => press.byte))
+  calm.run_to_end()
+  for (press, ticks, is_stopped) in typing {
+    pestered.type_keys([press.byte])
+    pestered.run_for(ticks)
+    if is_stopped {
+      _ = pestered.stop(0)
+      pestered.resume(0)
+    }
+  }
+
+  pestered.run_to_end()
+  expect pestered.tasks == calm.tasks and pestered.memory == calm.memory
+  expect pestered.keys.unread() == calm.keys.unread()
 }

@@ -174,6 +174,21 @@ test "a run ends when every running task is waiting for keys, and the clock stan
   expect last_reply("run\nstop ann\nrun", lone_reader) == "     2  no task is running\n"
 }
 
+test "a read reports the keys that it got, though they're overwritten in the same tick" {
+  rivals = lone_reader + "task bob\nset dst=0x1000 cnt=8\ncopy\nend\n"
+  reading = "type \"AB" + each("", "\\n") + "\"\nrun"
+  expect last_reply(reading, rivals).contains(" got \"AB")
+  expect last_reply(reading + "\ndump 0x1000 2", rivals).ends_with(" ..\n")
+}
+
+test "the words for typing and reading may be names" {
+  word = each("type", "keys", "read", "measure", "keyboard")
+  named = "text {word} 0 \"HI\"\ntask {word}\njump {word}\nhalt\n"
+    + "{word}: set src={word} cnt=#{word}\nprint\nend\n"
+  expect last_reply("run\nset {word} pc={word}\nresume {word}\nrun\npaper", named)
+    == "        | HIHI\n"
+}
+
 // A break key that's pressed after it has been looked at this many times.
 type LateKey { looks_left: Size }
 
@@ -240,6 +255,7 @@ test "a run that prints nothing soon looks at the break key, however many tasks 
 type Reader {
   memory: Memory,
   paper: List<u8> = [],
+  got: List<u8> = [],                  // every key that a read has reported
   calls: Map<Text, ReadCall> = Map(),  // each task's latest
   leaving: ReadCall? = none,           // the call that the next details are about
   unlocked: Text = "",
@@ -261,6 +277,7 @@ fn Reader.read(edit self, line: Str) {
       dst: argument(words, "dst="),
       cnt: argument(words, "cnt="),
     }
+    [_, name, "returns", "from", "read"] => @redo(name, "read", 0)  // Only `got` has its count.
     [_, name, "returns", "from", service] => @redo(name, service, @calls[name].cnt)
     [_, name, "RETREATS", "from", service, "after", done, "of", total, _] => {
       expect syntax.parse_number(total) == @calls[name].cnt
@@ -276,13 +293,25 @@ fn Reader.read_detail(edit self, detail: Str) {
     typed = syntax.split_line(detail).quoted else panic("what's typed is quoted")
     expect typed == @memory[call.src..call.src + call.moved]
     @paper.extend(typed)
+  } else if detail.starts_with("got ") {
+    got = syntax.split_line(detail).quoted else panic("what's got is quoted")
+    has_returned = call.moved == 0
+    expect if has_returned {
+      got.size == call.cnt or got.ends_with("\n")
+    } else {
+      got.size == call.moved
+    }
+
+    expect got.size <= call.cnt and not got[..got.size - 1].has('\n')
+    @memory[call.dst..call.dst + got.size].copy_from(got)
+    @got.extend(got)
   } else if detail.strip_prefix("unlocks ") is some(locks) {
     @unlocked = locks
   } else {
     moves = detail.split(',').map(move => move.words().list())
     expect distance(moves, "pc") == -1 and distance(moves, "cnt") == -call.moved
-    expect distance(moves, "src") == if call.service == "sleep" { 0 } else { call.moved }
-    expect distance(moves, "dst") == if call.service == "copy" { call.moved } else { 0 }
+    expect distance(moves, "src") == if call.service is "sleep" | "read" { 0 } else { call.moved }
+    expect distance(moves, "dst") == if call.service is "copy" | "read" { call.moved } else { 0 }
   }
 }
 
@@ -334,14 +363,16 @@ type Interruption = stop | resume | show | set(src: Place?, dst: Place?, cnt: Co
 
 test "the transcript's retreats tell what was really moved and unlocked" (
   pieces: [List<Piece>; 3],
-  steps: List<(Small, Who, Interruption)>,
+  steps: List<(List<Press>, Small, Who, Interruption)>,
 ) {
   var memory: Memory = [0; 32768]
   for address in 0..memory.size { memory[address] = u8(address % 251) }
   programs = pieces.map(each_task => Program(each_task.flat_map(instructions)))
   var session = Session { kernel: Kernel.new(programs, memory), transcript: Transcript.new(names) }
-  var reader = Reader { memory }
-  for (ticks, id, interruption) in steps {
+  var reader = Reader { memory }, all_keys = List<u8>()
+  for (presses, ticks, id, interruption) in steps {
+    all_keys.extend(keys_of(presses))
+    session.obey_with_reader(:type_keys(keys_of(presses)), edit reader)
     session.obey_with_reader(:run(ticks), edit reader)
     command: Command = match interruption {
       :stop => :stop(id)
@@ -355,4 +386,5 @@ test "the transcript's retreats tell what was really moved and unlocked" (
 
   for id in 0..3 { session.obey_with_reader(:stop(id), edit reader) }
   expect reader.calls.is_empty()
+  expect reader.got + session.kernel.keys.unread() == all_keys
 }

@@ -30,6 +30,23 @@ test "$(tail -n 1 out)" = "        | $memory"
 test "$(grep -c RETREATS out)" = 4095
 test "$(tail -n 1 out)" = "        | ${memory#?}"
 
+# A read of all memory is typed a key at a time, and retreats by itself after each.
+{
+  printf 'task a\nset cnt=32768\nread\nmeasure\nprint\nend\n'
+  echo "$memory" | fold -w 1 | awk '{ print "type \"" $0 "\"\nrun" }'
+  printf 'paper\n'
+} > read.ops
+"$PROGRAM" read.ops > out
+test "$(grep -c RETREATS out)" = 32767
+test "$(tail -n 1 out)" = "        | $memory"
+
+# One console line types a million keys, which are read and printed a thousand at a time.
+keys=$(seq 1 199999 | tr -d '\n' | head -c 1000000)
+printf 'task a\nset src=0 dst=0 cnt=1000\nread\nmeasure\nprint\njump 0\nend\n' > echo.ops
+printf 'type "%sEND"\nrun\npaper\n' "$keys" | "$PROGRAM" echo.ops --console > out
+test "$(grep -c 'got "END"' out)" = 1
+test "$(tail -n 1 out)" = "        | $keys"
+
 # A console line that isn't UTF-8 is a mistake, and the session goes on.
 : > empty.ops
 code=0

@@ -8,6 +8,7 @@ import ./drawn { Small }
 const hello: Str = embed "../demos/hello.ops"
 const tour: Str = embed "../demos/tour.ops"
 const fault: Str = embed "../demos/fault.ops"
+const greeter: Str = embed "../demos/greeter.ops"
 
 fn with_script(source: Str, scene: fn()) {
   scenarios.run(main, autostart: false, files: [("in", source)], scene)
@@ -53,6 +54,24 @@ test "the other demos end as their comments say" with scenarios {
     result = run_command("in")
     expect result.exit_code == 0 and result.stdout.count("RETREATS") == retreats
     expect result.stdout.ends_with("* paper\n        | {paper}\n")
+  })
+}
+
+test "the greeter greets one visitor after another at the console" with scenarios {
+  with_script(greeter, () => {
+    input = "type \"GRA\"\nrun\ntype \"CE\\nADA\\n\"\nrun\npaper\n"
+    result = run_command("in --console", input: input)
+    ending = """
+      every running task is waiting for keys
+      * paper
+              | WHAT IS YOUR NAME?
+              | HELLO, GRACE
+              | WHAT IS YOUR NAME?
+              | HELLO, ADA
+              | WHAT IS YOUR NAME?
+
+      """
+    expect result.exit_code == 0 and result.stdout.ends_with(ending)
   })
 }
 

@@ -34,11 +34,13 @@ pub fn enter(service: Service, registers: Registers) -> Call? {
 
 pub fn Call.is_finished(self) -> Bool { @done == @caller.cnt or @has_newline }
 
-pub fn Call.needs_key(self) -> Bool { @service is :read_keys and not @is_finished() }
+pub fn Call.is_out_of_keys(self, keys: KeyQueue) -> Bool {
+  @service is :read_keys and not @is_finished() and not keys.has_unread()
+}
 
 // Does one tick's work.
 pub fn Call.work(edit self, edit memory: Memory, edit paper: List<u8>, edit keys: KeyQueue) {
-  require keys.has_unread() or not @needs_key()
+  proved require not @is_out_of_keys(keys)
 
   // It does what a new call would, if that were made with the registers that a retreat shows.
   spec start = (old self).retreat()

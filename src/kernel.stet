@@ -225,7 +225,6 @@ fn Kernel.give_turn(edit self, id: TaskId, edit events: List<Event>) {
   claim never panics
 
   @execute(id, edit events)
-  @look_for_key(id, edit events)
   @take_locks(id, edit events)
   @work(id, edit events)
 }
@@ -282,16 +281,14 @@ fn trap(id: TaskId, service: Service, registers: Registers, edit events: List<Ev
 }
 
 // A read never waits for a person inside the kernel. If there's no key, it retreats by itself.
-fn Kernel.look_for_key(edit self, id: TaskId, edit events: List<Event>) {
+fn Kernel.wait_for_keys(edit self, id: TaskId, edit events: List<Event>) {
   require id < @tasks.size
 
-  if @keys.has_unread() { return }
-  if @tasks[id].state is :locking(call, _) | :working(call) and call.needs_key() {
-    exit = @exit_of(id, call)
-    @locks.release(id)
-    @tasks[id].state = :awaiting_keys(exit.call.retreat())
-    events.push(Event { task: id, kind: :ran_out_of_keys(exit) })
-  }
+  (:locking(call, _) | :working(call)) = @tasks[id].state else panic("the task is in a read")
+  exit = @exit_of(id, call)
+  @locks.release(id)
+  @tasks[id].state = :awaiting_keys(exit.call.retreat())
+  events.push(Event { task: id, kind: :ran_out_of_keys(exit) })
 }
 
 fn Kernel.exit_of(self, id: TaskId, call: Call) -> Exit {
@@ -302,6 +299,7 @@ fn Kernel.take_locks(edit self, id: TaskId, edit events: List<Event>) {
   require id < @tasks.size
 
   :locking(call, awaited) = @tasks[id].state else return
+  if call.is_out_of_keys(@keys) { return @wait_for_keys(id, edit events) }
   if awaited is some(lock) and @locks.owners[lock] is not none { return }
 
   if @locks.acquire(id, call) is some(busy) {
@@ -318,6 +316,7 @@ fn Kernel.work(edit self, id: TaskId, edit events: List<Event>) {
   require id < @tasks.size
 
   if edit @tasks[id].state is :working(call) {
+    if call.is_out_of_keys(@keys) { return @wait_for_keys(id, edit events) }
     call.work(edit @memory, edit @paper, edit @keys)
     if not call.is_finished() { return }
 

@@ -4,7 +4,9 @@
 // the way out, all of the new registers are worked out from that one count, so they can't disagree.
 import ./key_queue { KeyQueue }
 import ./machine { Memory, Registers, Service, memory_size }
-import ./meaning { burst, copied, fits, memory_after, shows_remainder, typed }
+import ./meaning {
+  burst, copied, ends_line, fits, keys_taken, memory_after, shows_remainder, typed,
+}
 
 pub type Call {
   pub readonly service: Service,
@@ -14,6 +16,7 @@ pub type Call {
 }
   claim @caller.pc >= 1 and @done <= @caller.cnt
   claim is_in_memory(@service, @caller)
+  claim if @has_newline { @service is :read_keys and @done > 0 }
 
 fn is_in_memory(service: Service, registers: Registers) -> Bool {
   room = memory_size - Int(registers.cnt)
@@ -40,14 +43,17 @@ pub fn Call.is_out_of_keys(self, keys: KeyQueue) -> Bool {
 
 // Does one tick's work.
 pub fn Call.work(edit self, edit memory: Memory, edit paper: List<u8>, edit keys: KeyQueue) {
-  proved require not @is_out_of_keys(keys)
+  proved require not @has_newline and not @is_out_of_keys(keys)
 
   // It does what a new call would, if that were made with the registers that a retreat shows.
   spec start = (old self).retreat()
   spec units = burst(old @service, start)
   claim @service == old @service and @caller == old @caller and @done == old @done + units
-  claim memory[..] == memory_after(@service, start, units, old memory)
+  claim memory[..] == memory_after(@service, start, units, old memory, (old keys).unread())
   claim paper == old paper + typed(@service, start, units, old memory)
+  claim keys.typed == (old keys).typed
+    and keys.read_count == (old keys).read_count + keys_taken(@service, units)
+  claim @has_newline == (units > 0 and ends_line(@service, (old keys).unread().first() else 0))
 
   amount = min(@caller.cnt - @done, @service.rate)
   (from, to) = (Int(@caller.src) + @done, Int(@caller.dst) + @done)

@@ -5,15 +5,16 @@ import ./machine { Registers, Service }
 import ./meaning { copied, fits, memory_after, shows_remainder, typed }
 import ./moves { units_in }
 
-// Runs a lone task's call for as many ticks as `stops` has items, or until it returns. Before each
-// tick, the task is stopped and resumed as many times as that item says.
+// Runs a lone task's copy, print or sleep for as many ticks as `stops` has items, or until it
+// returns. Before each tick, the task is stopped and resumed as many times as that item says.
 pub fn run_with_stops(edit kernel: Kernel, service: Service, start: Registers, stops: [Size]) {
   proved require kernel.tasks.size == 1 and kernel.tasks[0].state == :ready(start)
   proved require kernel.tasks[0].program.get(start.pc) == :call(service) and fits(service, start)
+  proved require service is not :read_keys
 
   // How many stops there were doesn't come into it.
   spec done = units_in(service, start, stops.size)
-  claim kernel.memory[..] == memory_after(service, start, done, old kernel.memory)
+  claim kernel.memory[..] == memory_after(service, start, done, old kernel.memory, [])
   claim kernel.paper == old kernel.paper + typed(service, start, done, old kernel.memory)
   claim kernel.tasks.size == 1
     and shows_remainder(service, start, done, apparent(kernel.tasks[0].state))
@@ -51,7 +52,7 @@ spec fn is_under_way(
     and now.tasks[0].state is not :stopped(_)
     and apparent(now.tasks[0].state).pc == start.pc
     and shows_remainder(service, start, done, apparent(now.tasks[0].state))
-    and now.memory[..] == memory_after(service, start, done, first.memory)
+    and now.memory[..] == memory_after(service, start, done, first.memory, [])
     and now.paper == first.paper + typed(service, start, done, first.memory)
 }
 

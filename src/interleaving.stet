@@ -1,17 +1,23 @@
 // The proof that each byte is moved exactly once among any number of tasks, whatever the operator
 // does. The program never runs this. It drives the real kernel, and keeps a history beside it.
-import ./kernel { Event, Kernel, apparent, is_round, is_turn, spares_others }
+import ./kernel { Event, Kernel, apparent, is_round, is_turn, next_key, spares_others }
 import ./machine { Changes, TaskId }
 import ./meaning { burst, fits, stepped }
 import ./moves {
-  Media, Move, moves_alone, moves_in_step, moves_mean_the_call, registers_alone, replayed,
+  Media, Move, keys_in, moves_alone, moves_in_step, moves_mean_the_call, registers_alone, replayed,
   replays_join,
 }
 
-pub type Action = tick | stop(TaskId) | resume(TaskId) | alter(TaskId, Changes)
+pub type Action =
+  | tick
+  | stop(TaskId)
+  | resume(TaskId)
+  | alter(TaskId, Changes)
+  | type_keys(List<u8>)
 
-// Every task's moves in the order that they were made, and how many turns each task has got on in.
-pub spec data History { moves: [Move], turns: [Int] }
+// Every task's moves in the order that they were made, and the turns that each task has got on in,
+// each as the key that it found.
+pub spec data History { moves: [Move], turns: [[u8]] }
 
 // Starts from any state of the kernel. So to follow a task whose registers were altered, start just
 // after that.
@@ -20,15 +26,21 @@ pub fn run_with_operator(edit kernel: Kernel, actions: [Action]) -> ProofOnly<Hi
   claim media(kernel) == replayed(media(old kernel), result.moves)
   claim every move in result.moves { 0 <= move.task < kernel.tasks.size }
 
+  // Every key is stored by just one of them, in the order typed, or is still unread.
+  claim keys_in(result.moves) + kernel.keys.unread()
+    == (old kernel).keys.unread() + typed_by(actions)
+
   // Each task's share of them, and its registers, are just those of the same task left alone for as
-  // many turns. In src/moves, that's proved to be each byte of each call once.
+  // many turns, with the same keys. In src/moves, that's proved to be each byte of each call once.
   claim every id in 0..kernel.tasks.size {
     is_altered(actions, id) or is_as_if_alone(old kernel, id, result, kernel)
   }
 
   var events = List<Event>()
-  spec var history = History { moves: [], turns: kernel.tasks.map(_ => 0) }
-  for action in actions {
+  spec var history = History { moves: [], turns: kernel.tasks.map(_ => []) }
+  for at, action in actions {
+    invariant keys_in(history.moves) + kernel.keys.unread()
+      == (old kernel).keys.unread() + typed_by(actions[..at])
     invariant media(kernel) == replayed(media(old kernel), history.moves)
     invariant every id in 0..kernel.tasks.size {
       is_altered(actions, id) or is_as_if_alone(old kernel, id, history, kernel)
@@ -56,6 +68,7 @@ pub fn run_with_operator(edit kernel: Kernel, actions: [Action]) -> ProofOnly<Hi
       :alter(id, changes) => if id < kernel.tasks.size and kernel.registers(id) is not none {
         kernel.alter(id, changes)
       }
+      :type_keys(keys) => kernel.type_keys(keys)
     }
   }
 
@@ -63,6 +76,12 @@ pub fn run_with_operator(edit kernel: Kernel, actions: [Action]) -> ProofOnly<Hi
 }
 
 spec fn media(kernel: Kernel) -> Media { Media { memory: kernel.memory, paper: kernel.paper } }
+
+pub spec fn typed_by(actions: [Action]) -> [u8] {
+  last = actions.last() else return []
+  earlier = typed_by(actions[..actions.size - 1])
+  if last is :type_keys(keys) { earlier + keys } else { earlier }
+}
 
 spec fn is_altered(actions: [Action], id: TaskId) -> Bool {
   any action in actions { action is :alter(target, _) and target == id }
@@ -72,41 +91,51 @@ spec fn is_as_if_alone(first: Kernel, id: TaskId, history: History, now: Kernel)
   if id >= first.tasks.size or id >= now.tasks.size or id >= history.turns.size { return false }
   (program, start) = (first.tasks[id].program, apparent(first.tasks[id].state))
   turns = history.turns[id]
-  turns >= 0
-    and now.tasks[id].program == program
+  now.tasks[id].program == program
     and apparent(now.tasks[id].state) == registers_alone(program, start, turns)
     and share(history.moves, id) == moves_alone(id, program, start, turns)
 }
 
 spec fn share(moves: [Move], id: TaskId) -> [Move] { moves.filter(move => move.task == id) }
 
-// Whether a task was running, and didn't spend its turn waiting.
+// Whether a task was running, and didn't spend its turn waiting for a lock or for keys.
 spec fn got_on(before: Kernel, id: Int, after: Kernel) -> Bool {
   0 <= id < before.tasks.size
     and id < after.tasks.size
     and before.tasks[id].state is not :stopped(_)
-    and after.tasks[id].state is not :locking(_, _)
+    and after.tasks[id].state is not :locking(_, _) | :awaiting_keys(_)
 }
 
-spec fn moves_in_turn(before: Kernel, id: TaskId, after: Kernel) -> [Move] {
+spec fn moves_in_turn(before: Kernel, id: TaskId, key: u8, after: Kernel) -> [Move] {
   claim every move in result { move.task == id }
 
   if not got_on(before, id, after) { return [] }
-  moves_in_step(id, before.tasks[id].program, apparent(before.tasks[id].state))
+  moves_in_step(id, before.tasks[id].program, apparent(before.tasks[id].state), key)
 }
 
 spec fn moves_in_round(before: Kernel, count: Size, after: Kernel) -> [Move] {
   claim every move in result { 0 <= move.task < count }
 
   if count == 0 { return [] }
-  moves_in_round(before, count - 1, after) + moves_in_turn(before, count - 1, after)
+  earlier = moves_in_round(before, count - 1, after)
+  earlier + moves_in_turn(before, count - 1, key_after(before, earlier), after)
+}
+
+spec fn key_after(before: Kernel, moves: [Move]) -> u8 {
+  before.keys.unread().get(keys_in(moves).size) else 0
+}
+
+// The key that a task's turn in a tick finds, once the tasks before it have read theirs.
+spec fn key_found(before: Kernel, id: Int, after: Kernel) -> u8 {
+  key_after(before, moves_in_round(before, Size.of(id) else 0, after))
 }
 
 spec fn with_round(history: History, before: Kernel, after: Kernel) -> History {
   History {
     moves: history.moves + moves_in_round(before, before.tasks.size, after),
     turns: range_list(0, history.turns.size).map(id => {
-      (history.turns.get(id) else 0) + (if got_on(before, id, after) { 1 } else { 0 })
+      earlier = history.turns.get(id) else []
+      if got_on(before, id, after) { earlier + [key_found(before, id, after)] } else { earlier }
     }),
   }
 }
@@ -116,12 +145,15 @@ proof fn a_turn_is_its_moves(before: Kernel, id: TaskId, after: Kernel) {
 
   spec program = before.tasks[id].program
   spec start = apparent(before.tasks[id].state)
-  claim media(after) == replayed(media(before), moves_in_turn(before, id, after))
+  spec key = next_key(before)
+  spec moves = moves_in_turn(before, id, key, after)
+  claim media(after) == replayed(media(before), moves)
+  claim keys_in(moves) + after.keys.unread() == before.keys.unread()
   claim apparent(after.tasks[id].state)
-    == if got_on(before, id, after) { stepped(program, start) } else { start }
+    == if got_on(before, id, after) { stepped(program, start, key) } else { start }
 
   if program.get(start.pc) is some(:call(service)) and fits(service, start) {
-    moves_mean_the_call(media(before), id, service, start, burst(service, start))
+    moves_mean_the_call(media(before), id, service, start, burst(service, start), [key])
   }
 }
 
@@ -129,6 +161,7 @@ proof fn a_turn_is_its_moves(before: Kernel, id: TaskId, after: Kernel) {
 // moves, while the rest have yet to take their turns. `end` is the kernel at the end of the tick.
 spec fn has_stepped(before: Kernel, count: Size, after: Kernel, end: Kernel) -> Bool {
   media(after) == replayed(media(before), moves_in_round(before, count, end))
+    and keys_in(moves_in_round(before, count, end)) + after.keys.unread() == before.keys.unread()
     and after.tasks.size == before.tasks.size
     and every id, task in before.tasks {
       start = apparent(task.state)
@@ -137,7 +170,11 @@ spec fn has_stepped(before: Kernel, count: Size, after: Kernel, end: Kernel) -> 
           after.tasks[id].state == task.state
         } else {
           apparent(after.tasks[id].state)
-            == if got_on(before, id, end) { stepped(task.program, start) } else { start }
+            == if got_on(before, id, end) {
+              stepped(task.program, start, key_found(before, id, end))
+            } else {
+              start
+            }
         }
     }
 }
@@ -158,10 +195,11 @@ proof fn a_round_is_its_moves(before: Kernel, count: Size, after: Kernel, end: K
     } by {
       a_round_is_its_moves(before, last, middle, end)
       a_turn_is_its_moves(middle, last, after)
+      prove next_key(middle) == key_found(before, last, end)
       replays_join(
         media(before),
         moves_in_round(before, last, end),
-        moves_in_turn(before, last, end),
+        moves_in_turn(before, last, next_key(middle), end),
       )
     }
   }
@@ -169,7 +207,11 @@ proof fn a_round_is_its_moves(before: Kernel, count: Size, after: Kernel, end: K
 
 proof fn a_share_of_a_round(before: Kernel, count: Size, after: Kernel, id: TaskId) {
   claim share(moves_in_round(before, count, after), id)
-    == if id < count { moves_in_turn(before, id, after) } else { [] }
+    == if id < count {
+      moves_in_turn(before, id, key_found(before, id, after), after)
+    } else {
+      []
+    }
 
   if count > 0 { a_share_of_a_round(before, count - 1, after, id) }
 }

@@ -3,7 +3,10 @@ import ./calls { Call }
 import ./key_queue { KeyQueue }
 import ./locks { Lock, LockSet, Locks, is_needed, lock_count }
 import ./machine { Changes, Memory, Program, Registers, Service, TaskId }
-import ./meaning { burst, fits, memory_after, needs, shows_remainder, stepped, typed }
+import ./meaning {
+  burst, ends_line, fits, has_destination, has_source, keys_taken, lacks_key, memory_after, needs,
+  shows_remainder, stepped, typed,
+}
 
 pub type State =
   | stopped(Registers)
@@ -43,6 +46,11 @@ pub type Kernel {
     if owner is some(id) { id < @tasks.size and @tasks[id].state is not :stopped(_) }
   }
 
+  // Nor does one that's waiting for keys.
+  claim every owner in @locks.owners {
+    if owner is some(id) and id < @tasks.size { @tasks[id].state is not :awaiting_keys(_) }
+  }
+
   // Each task has just the locks that its state calls for.
   claim every id, task in @tasks {
     every lock in 0..lock_count { (@locks.owners[lock] == id) == should_hold(task.state, lock) }
@@ -52,6 +60,15 @@ pub type Kernel {
   claim every task in @tasks {
     if task.state is :locking(call, _) | :working(call) {
       task.program.get(call.caller.pc - 1) == :call(call.service)
+    }
+  }
+
+  // Only a task that's at a valid read, with room for a key, waits for keys.
+  claim every task in @tasks {
+    if task.state is :awaiting_keys(registers) {
+      task.program.get(registers.pc) == :call(:read_keys)
+        and fits(:read_keys, registers)
+        and registers.cnt > 0
     }
   }
 
@@ -75,9 +92,12 @@ pub spec fn apparent(state: State) -> Registers {
   }
 }
 
-// What one task's turn does, in terms of its apparent registers and the others' locks alone. A stop
-// leaves those registers as they were, so it can't change what a call goes on to do, and an edit to
-// them has to be obeyed.
+// The oldest unread key. If there's none, no turn depends on what this is.
+pub spec fn next_key(kernel: Kernel) -> u8 { kernel.keys.unread().first() else 0 }
+
+// What one task's turn does, in terms of its apparent registers, the keys and the others' locks
+// alone. A stop leaves those registers as they were, so it can't change what a call goes on to do,
+// and an edit to them has to be obeyed.
 pub spec fn is_turn(before: Kernel, id: TaskId, after: Kernel) -> Bool {
   if id >= before.tasks.size or id >= after.tasks.size { return false }
   (was, is_now) = (before.tasks[id].state, after.tasks[id].state)
@@ -86,7 +106,7 @@ pub spec fn is_turn(before: Kernel, id: TaskId, after: Kernel) -> Bool {
 
   match program.get(start.pc) {
     some(:set(_)) | some(:count_down(_)) | some(:measure) => {
-      is_now == :ready(stepped(program, start)) and has_same_data(before, after)
+      is_now == :ready(stepped(program, start, next_key(before))) and has_same_data(before, after)
     }
     some(:call(service)) if fits(service, start) => is_turn_in_call(before, id, service, after)
     some(:call(_)) | some(:halt) | none => {
@@ -101,7 +121,13 @@ spec fn is_turn_in_call(before: Kernel, id: TaskId, service: Service, after: Ker
   is_now = after.tasks[id].state
   (start, now) = (apparent(before.tasks[id].state), apparent(is_now))
 
-  // It waits if another task holds a lock that it needs, and only then.
+  // A read with no key to take leaves its task between instructions, whoever holds the locks.
+  keys = before.keys.unread()
+  if lacks_key(service, start, keys) {
+    return is_now == :awaiting_keys(start) and has_same_data(before, after)
+  }
+
+  // Otherwise a call waits if another task holds a lock that it needs, and only then.
   if any lock in 0..lock_count { is_in_the_way(before, id, service, start, lock) } {
     return is_now is :locking(_, some(awaited))
       and is_in_the_way(before, id, service, start, awaited)
@@ -111,10 +137,11 @@ spec fn is_turn_in_call(before: Kernel, id: TaskId, service: Service, after: Ker
 
   units = burst(service, start)
   shows_remainder(service, start, units, now)
-    and after.memory[..] == memory_after(service, start, units, before.memory)
+    and after.memory[..] == memory_after(service, start, units, before.memory, keys)
     and after.paper == before.paper + typed(service, start, units, before.memory)
-    and after.keys == before.keys
-    and if now.cnt == 0 {
+    and after.keys.typed == before.keys.typed
+    and after.keys.read_count == before.keys.read_count + keys_taken(service, units)
+    and if now.cnt == 0 or ends_line(service, next_key(before)) {
       is_now is :ready(_) and now.pc == start.pc + 1
     } else {
       is_now is :working(_) and now.pc == start.pc
@@ -283,16 +310,18 @@ fn trap(id: TaskId, service: Service, registers: Registers, edit events: List<Ev
 // A read never waits for a person inside the kernel. If there's no key, it retreats by itself.
 fn Kernel.wait_for_keys(edit self, id: TaskId, edit events: List<Event>) {
   require id < @tasks.size
+  proved require @tasks[id].state is :locking(spent, _) | :working(spent)
+    and spent.is_out_of_keys(@keys)
 
   (:locking(call, _) | :working(call)) = @tasks[id].state else panic("the task is in a read")
-  exit = @exit_of(id, call)
+  exit = exit_of(call, @locks.held_by(id), @paper, @keys)
   @locks.release(id)
   @tasks[id].state = :awaiting_keys(exit.call.retreat())
   events.push(Event { task: id, kind: :ran_out_of_keys(exit) })
 }
 
-fn Kernel.exit_of(self, id: TaskId, call: Call) -> Exit {
-  Exit { call, released: @locks.held_by(id), paper_end: @paper.size, keys_end: @keys.read_count }
+fn exit_of(call: Call, released: LockSet, paper: [u8], keys: KeyQueue) -> Exit {
+  Exit { call, released, paper_end: paper.size, keys_end: keys.read_count }
 }
 
 fn Kernel.take_locks(edit self, id: TaskId, edit events: List<Event>) {
@@ -320,7 +349,7 @@ fn Kernel.work(edit self, id: TaskId, edit events: List<Event>) {
     call.work(edit @memory, edit @paper, edit @keys)
     if not call.is_finished() { return }
 
-    exit = @exit_of(id, copy call)
+    exit = exit_of(call, @locks.held_by(id), @paper, @keys)
     @locks.release(id)
     @tasks[id].state = :ready(exit.call.leave())
     events.push(Event { task: id, kind: :returned(exit) })
@@ -350,7 +379,7 @@ pub fn Kernel.stop(edit self, id: TaskId) -> Exit? {
       none
     }
     :locking(call, _) | :working(call) => {
-      exit = @exit_of(id, call)
+      exit = exit_of(call, @locks.held_by(id), @paper, @keys)
       @locks.release(id)
       @tasks[id].state = :stopped(exit.call.retreat())
       exit
@@ -394,7 +423,7 @@ pub fn Kernel.resume(edit self, id: TaskId) {
   if @tasks[id].state is :stopped(registers) { @tasks[id].state = :ready(registers) }
 }
 
-// Two calls never work on the same bank, or both on the teletype.
+// Two calls never work on the same bank, or both on the teletype or the keyboard.
 pub proof fn working_calls_share_nothing(
   kernel: Kernel,
   a: TaskId,
@@ -410,7 +439,7 @@ pub proof fn working_calls_share_nothing(
 }
 
 // A short call traps, works and returns in one turn, so the lemma above never sees it working. This
-// covers those too: no call gets on in a bank that another is working in, or at its teletype.
+// covers those too: no call gets on in a bank that another is working in, or at its device.
 pub proof fn a_turn_keeps_clear_of_working_calls(
   before: Kernel,
   id: TaskId,
@@ -429,7 +458,8 @@ pub proof fn a_turn_keeps_clear_of_working_calls(
   }
 }
 
-// Whether two calls both type, or one touches `here` and the other `there`, in the same bank.
+// Whether two calls both type or both read, or one touches `here` and the other `there`, in the
+// same bank.
 spec fn clash(
   first: Service,
   first_start: Registers,
@@ -439,6 +469,7 @@ spec fn clash(
   there: Size,
 ) -> Bool {
   (types(first, first_start) and types(second, second_start))
+    or (reads(first, first_start) and reads(second, second_start))
     or (touches(first, first_start, here)
       and touches(second, second_start, there)
       and here / 4096 == there / 4096)
@@ -448,9 +479,13 @@ spec fn types(service: Service, start: Registers) -> Bool {
   service is :print_text and start.cnt > 0
 }
 
+spec fn reads(service: Service, start: Registers) -> Bool {
+  service is :read_keys and start.cnt > 0
+}
+
 spec fn touches(service: Service, start: Registers, address: Int) -> Bool {
-  (service is not :sleep and 0 <= address - start.src < start.cnt)
-    or (service is :copy_block and 0 <= address - start.dst < start.cnt)
+  (has_source(service) and 0 <= address - start.src < start.cnt)
+    or (has_destination(service) and 0 <= address - start.dst < start.cnt)
 }
 
 // A task that holds a lock is working, or is waiting for a higher one. So waits can't form a ring.

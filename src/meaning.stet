@@ -3,7 +3,8 @@
 import ./machine { Program, Registers, Service }
 
 // The registers after a turn that isn't spent waiting. A halt or a fault leaves them as they were.
-pub spec fn stepped(program: Program, start: Registers) -> Registers {
+// `key` is the oldest unread key, which only a read looks at.
+pub spec fn stepped(program: Program, start: Registers, key: u8) -> Registers {
   match program.get(start.pc) {
     some(:set(changes)) => Registers {
       pc: changes.pc else (start.pc + 1),
@@ -21,15 +22,21 @@ pub spec fn stepped(program: Program, start: Registers) -> Registers {
       units = u16(burst(service, start))
       Registers {
         ..start,
-        pc: if units == start.cnt { start.pc + 1 } else { start.pc },
-        src: if service is :sleep { start.src } else { start.src + units },
-        dst: if service is :copy_block { start.dst + units } else { start.dst },
+        pc: if units == start.cnt or ends_line(service, key) { start.pc + 1 } else { start.pc },
+        src: if has_source(service) { start.src + units } else { start.src },
+        dst: if has_destination(service) { start.dst + units } else { start.dst },
         cnt: start.cnt - units,
       }
     }
     some(:call(_)) | some(:halt) | none => start
   }
 }
+
+pub spec fn has_source(service: Service) -> Bool { service is :copy_block | :print_text }
+
+pub spec fn has_destination(service: Service) -> Bool { service is :copy_block | :read_keys }
+
+pub spec fn ends_line(service: Service, key: u8) -> Bool { service is :read_keys and key == 10 }
 
 // Memory after `count` bytes have each been copied once, lowest first.
 pub spec fn copied(memory: [u8], from: Int, to: Int, count: Int) -> [u8] {
@@ -42,9 +49,28 @@ pub spec fn copied(memory: [u8], from: Int, to: Int, count: Int) -> [u8] {
   before[..target] + [before[source]] + before[target + 1..]
 }
 
-// Memory after the first `done` units of a call that's made with these registers.
-pub spec fn memory_after(service: Service, start: Registers, done: Int, memory: [u8]) -> [u8] {
-  if service is :copy_block { copied(memory, start.src, start.dst, done) } else { memory }
+// Memory after the first `done` units of a call that's made with these registers, while these
+// keys are unread.
+pub spec fn memory_after(
+  service: Service,
+  start: Registers,
+  done: Int,
+  memory: [u8],
+  keys: [u8],
+) -> [u8] {
+  end = start.dst + done
+  match service {
+    :copy_block => copied(memory, start.src, start.dst, done)
+    :read_keys if 0 <= done <= keys.size and end <= memory.size => {
+      memory[..start.dst] + keys[..done] + memory[end..]
+    }
+    else => memory
+  }
+}
+
+// How many keys those units take.
+pub spec fn keys_taken(service: Service, done: Int) -> Int {
+  if service is :read_keys { done } else { 0 }
 }
 
 // What those units type.
@@ -60,15 +86,15 @@ pub spec fn typed(service: Service, start: Registers, done: Int, memory: [u8]) -
 // Whether `now` has the arguments for just what's left after those units. It says nothing of pc.
 pub spec fn shows_remainder(service: Service, start: Registers, done: Int, now: Registers) -> Bool {
   now.cnt == start.cnt - done
-    and now.src == start.src + (if service is :sleep { 0 } else { done })
-    and now.dst == start.dst + (if service is :copy_block { done } else { 0 })
+    and now.src == start.src + (if has_source(service) { done } else { 0 })
+    and now.dst == start.dst + (if has_destination(service) { done } else { 0 })
     and now.acc == start.acc
 }
 
 // Whether a call's blocks are inside the machine's 32 KiB.
 pub spec fn fits(service: Service, start: Registers) -> Bool {
-  (service is :sleep or start.src + start.cnt <= 32768)
-    and (service is not :copy_block or start.dst + start.cnt <= 32768)
+  (not has_source(service) or start.src + start.cnt <= 32768)
+    and (not has_destination(service) or start.dst + start.cnt <= 32768)
 }
 
 // Whether a call needs a lock: 0 for the teletype, 1 for the keyboard, or n + 2 for the nth 4 KiB
@@ -76,10 +102,15 @@ pub spec fn fits(service: Service, start: Registers) -> Bool {
 pub spec fn needs(service: Service, start: Registers, lock: Int) -> Bool {
   if start.cnt == 0 or service is :sleep { return false }
   if lock == 0 { return service is :print_text }
-  if lock == 1 { return false }
+  if lock == 1 { return service is :read_keys }
 
-  spans(start.src, start.cnt, lock - 2)
-    or (service is :copy_block and spans(start.dst, start.cnt, lock - 2))
+  (has_source(service) and spans(start.src, start.cnt, lock - 2))
+    or (has_destination(service) and spans(start.dst, start.cnt, lock - 2))
+}
+
+// Whether a call needs a key, and there's none.
+pub spec fn lacks_key(service: Service, start: Registers, keys: [u8]) -> Bool {
+  service is :read_keys and start.cnt > 0 and keys.size == 0
 }
 
 spec fn spans(address: Int, count: Int, bank: Int) -> Bool {

@@ -1,18 +1,21 @@
 // The proof that calls never deadlock. The program never runs this.
-import ./kernel { Kernel, Task, apparent, is_round, is_turn, spares_others }
-import ./locks { Lock, lock_count }
+import ./kernel { Kernel, apparent, is_round, is_turn, spares_others }
+import ./locks { Lock, keyboard, lock_count }
 import ./machine { TaskId }
-import ./meaning { fits }
+import ./meaning { fits, lacks_key }
 
-// If any running task has bytes to copy or print, then some task moves bytes in the next tick. A
-// sleep or an empty call doesn't count, since it would get on even if all the rest were stuck.
+// If any running task has bytes to copy or print, or a key to read, then some task moves bytes in
+// the next tick. A sleep or an empty call doesn't count, since it would get on even if all the rest
+// were stuck. The one exception is the tick that a read spends letting go of its locks.
 pub proof fn some_transfer_gets_on(before: Kernel, after: Kernel, waiter: TaskId) {
   require is_round(before, before.tasks.size, after)
-  require waiter < before.tasks.size, is_transferring(before.tasks[waiter])
+  require waiter < before.tasks.size, is_transferring(before, waiter)
 
-  claim any id in 0..before.tasks.size { has_moved_bytes(before, id, after) }
+  claim has_spent_read(before)
+    or any id in 0..before.tasks.size { has_moved_bytes(before, id, after) }
 
-  if every id in 0..before.tasks.size { not has_moved_bytes(before, id, after) } {
+  if not has_spent_read(before)
+      and every id in 0..before.tasks.size { not has_moved_bytes(before, id, after) } {
     a_still_round_stalls(before, before.tasks.size, after)
 
     // So the waiter is behind a lock that's held, though none can be.
@@ -23,20 +26,60 @@ pub proof fn some_transfer_gets_on(before: Kernel, after: Kernel, waiter: TaskId
   }
 }
 
-// Whether a task is running, and is in or at a valid copy or print that has bytes left.
-spec fn is_transferring(task: Task) -> Bool {
+// So that exception never comes in two ticks in a row: a tick that starts with no key unread ends
+// with the keyboard free.
+pub proof fn a_spent_read_lets_go(before: Kernel, after: Kernel) {
+  require is_round(before, before.tasks.size, after), before.keys.unread().is_empty()
+  claim after.locks.owners[keyboard] is none
+
+  a_round_without_keys(before, before.tasks.size, after)
+}
+
+// Whether a read has taken the last key, and has yet to retreat.
+spec fn has_spent_read(kernel: Kernel) -> Bool {
+  kernel.keys.unread().is_empty() and kernel.locks.owners[keyboard] is not none
+}
+
+proof fn a_round_without_keys(before: Kernel, count: Size, after: Kernel) {
+  require is_round(before, count, after), before.keys.unread().is_empty()
+  claim has_let_go(count, after) and after.tasks.size == before.tasks.size
+
+  if count > 0 {
+    last = count - 1
+    prove every middle: Kernel {
+      if is_round(before, last, middle)
+          and is_turn(middle, last, after)
+          and spares_others(middle, last, after) {
+        has_let_go(count, after) and after.tasks.size == before.tasks.size
+      }
+    } by {
+      a_round_without_keys(before, last, middle)
+    }
+  }
+}
+
+// Whether no key is unread, and none of the first `count` tasks holds the keyboard.
+spec fn has_let_go(count: Size, kernel: Kernel) -> Bool {
+  kernel.keys.unread().is_empty() and if kernel.locks.owners[keyboard] is some(id) { id >= count }
+}
+
+// Whether a task is running, and is in or at a valid call that has bytes left, and a key if it's a
+// read.
+spec fn is_transferring(kernel: Kernel, id: Int) -> Bool {
+  task = kernel.tasks.get(id) else return false
   registers = apparent(task.state)
   task.state is not :stopped(_)
     and task.program.get(registers.pc) is some(:call(service))
     and service is not :sleep
     and fits(service, registers)
     and registers.cnt > 0
+    and not lacks_key(service, registers, kernel.keys.unread())
 }
 
 spec fn has_moved_bytes(before: Kernel, id: TaskId, after: Kernel) -> Bool {
   id < before.tasks.size
     and id < after.tasks.size
-    and is_transferring(before.tasks[id])
+    and is_transferring(before, id)
     and apparent(after.tasks[id].state).cnt < apparent(before.tasks[id].state).cnt
 }
 
@@ -54,20 +97,23 @@ spec fn holds_nothing(kernel: Kernel, id: TaskId) -> Bool {
 // Whether each of the first `count` tasks is stuck if it had bytes to move, and otherwise holds no
 // lock, while the rest have yet to take their turns.
 spec fn is_stalled(before: Kernel, count: Size, after: Kernel) -> Bool {
-  after.tasks.size == before.tasks.size and every id, task in before.tasks {
-    if id >= count {
-      after.tasks[id] == task
-    } else if is_transferring(task) {
-      is_stuck(after, id)
-    } else {
-      holds_nothing(after, id)
+  after.keys == before.keys
+    and not has_spent_read(after)
+    and after.tasks.size == before.tasks.size
+    and every id, task in before.tasks {
+      if id >= count {
+        after.tasks[id] == task
+      } else if is_transferring(before, id) {
+        is_stuck(after, id)
+      } else {
+        holds_nothing(after, id)
+      }
     }
-  }
 }
 
 // While nobody moves a byte, nobody lets go of a lock. So a task that had to wait is still stuck.
 proof fn a_still_round_stalls(before: Kernel, count: Size, after: Kernel) {
-  require count <= before.tasks.size, is_round(before, count, after)
+  require count <= before.tasks.size, is_round(before, count, after), not has_spent_read(before)
   require every id in 0..count { not has_moved_bytes(before, id, after) }
   claim is_stalled(before, count, after)
 
@@ -88,17 +134,14 @@ proof fn a_still_round_stalls(before: Kernel, count: Size, after: Kernel) {
 
 proof fn a_still_turn_frees_nothing(before: Kernel, id: TaskId, after: Kernel) {
   require is_turn(before, id, after), spares_others(before, id, after)
-  require not has_moved_bytes(before, id, after)
+  require not has_moved_bytes(before, id, after), not has_spent_read(before)
+  claim after.keys == before.keys and not has_spent_read(after)
 
   claim every lock in 0..lock_count {
     before.locks.owners[lock] is none or after.locks.owners[lock] == before.locks.owners[lock]
   }
 
-  claim if is_transferring(before.tasks[id]) {
-    is_stuck(after, id)
-  } else {
-    holds_nothing(after, id)
-  }
+  claim if is_transferring(before, id) { is_stuck(after, id) } else { holds_nothing(after, id) }
 }
 
 // Each holder would be stuck behind a later lock, and the last lock has none after it.

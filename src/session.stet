@@ -44,12 +44,8 @@ spec fn is_obeyed(before: Kernel, command: Command, may_end_early: Bool, after: 
         and not is_stopped(after, id)
         and (is_stopped(before, id) or after == before)
     }
-    :show(id) => {
-      is_handled(before, id, Changes {}, after) and is_stopped(after, id) == is_stopped(before, id)
-    }
-    :set(id, changes) => {
-      is_handled(before, id, changes, after) and is_stopped(after, id) == is_stopped(before, id)
-    }
+    :show(id) => is_visited(before, id, Changes {}, after)
+    :set(id, changes) => is_visited(before, id, changes, after)
     :type_keys(keys) => only_adds_keys(before, keys, after)
     :dump(_) | :keys | :locks | :paper => after == before
   }
@@ -71,6 +67,13 @@ spec fn is_handled(before: Kernel, id: TaskId, changes: Changes, after: Kernel) 
   id < before.tasks.size
     and changes_only_task(before, id, after)
     and apparent(after.tasks[id].state) == apparent(before.tasks[id].state).changed(changes)
+}
+
+// Whether it's also running just if it was before, and is in no call and no wait for keys.
+spec fn is_visited(before: Kernel, id: TaskId, changes: Changes, after: Kernel) -> Bool {
+  is_handled(before, id, changes, after)
+    and is_stopped(after, id) == is_stopped(before, id)
+    and after.tasks[id].state is :stopped(_) | :ready(_)
 }
 
 spec fn is_stopped(kernel: Kernel, id: TaskId) -> Bool {

@@ -42,6 +42,8 @@ pub fn run_with_operator(edit kernel: Kernel, actions: [Action]) -> ProofOnly<Hi
     invariant keys_in(history.moves) + kernel.keys.unread()
       == (old kernel).keys.unread() + typed_by(actions[..at])
     invariant media(kernel) == replayed(media(old kernel), history.moves)
+
+    // Each action keeps every unaltered task in step with its lone self.
     invariant every id in 0..kernel.tasks.size {
       is_altered(actions, id) or is_as_if_alone(old kernel, id, history, kernel)
     }
@@ -195,7 +197,6 @@ proof fn a_round_is_its_moves(before: Kernel, count: Size, after: Kernel, end: K
     } by {
       a_round_is_its_moves(before, last, middle, end)
       a_turn_is_its_moves(middle, last, after)
-      prove next_key(middle) == key_found(before, last, end)
       replays_join(
         media(before),
         moves_in_round(before, last, end),

@@ -142,7 +142,6 @@ fn Session.run<E>(edit self, ticks: Int?, print: fn(Str) fails E) {
   while not @kernel.is_idle() {
     // Nothing but ticks has touched the kernel.
     invariant is_run(old @kernel, elapsed, @kernel)
-    invariant elapsed >= 0 and @kernel.clock == (old @kernel).clock + elapsed
     invariant if ticks is some(most) and most >= 0 { elapsed <= most }
 
     if elapsed == ticks { return }

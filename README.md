@@ -10,6 +10,7 @@ kept of a stopped task is five 16-bit registers.
     tmp/main demos/tour.ops               # three tasks, locks and edited registers
     tmp/main demos/fault.ops              # a bad address, mended by the operator
     tmp/main demos/hello.ops --console    # then type commands yourself, and Ctrl-D to leave
+    tmp/main demos/greeter.ops --console  # asks your name: enter type "ADA\n", run and paper
 
 demos/hello.ops is this script:
 
@@ -39,17 +40,19 @@ Its transcript, whose numbers are ticks of the clock, begins:
          5  alice  is stopped at pc=1 src=0x1004 dst=0x0000 cnt=9 acc=0
 
 ## The machine
-Tasks share a teletype and 32 KiB of memory in eight banks. The teletype and each bank have a lock,
-and a call holds all that it needs until it returns or retreats. Every task starts out running, with
-`pc`, `src`, `dst`, `cnt` and `acc` at 0, and has one turn in each tick.
+Tasks share a teletype, a keyboard and 32 KiB of memory in eight banks. The teletype, the keyboard
+and each bank have a lock, and a call holds all that it needs until it returns or retreats. Every
+task starts out running, with `pc`, `src`, `dst`, `cnt` and `acc` at 0, and has one turn in each tick.
 
 | Instruction | What it does |
 |-|-|
 | `set REGISTER=VALUE...` | loads registers |
 | `jump LABEL` | goes to the line that starts with `LABEL:` |
 | `loop LABEL` | takes 1 from `acc` unless it's 0, and jumps if any is left |
+| `measure` | sets `cnt` to `dst` minus `src`, or to 0 if `dst` is lower |
 | `copy` | system call: copies `cnt` bytes from `src` to `dst`, 8 in a tick |
 | `print` | system call: types `cnt` bytes from `src`, 1 in a tick |
+| `read` | system call: moves the oldest unread keys to `dst`, 1 in a tick, until it has stored `cnt` of them or a newline |
 | `sleep` | system call: waits for `cnt` ticks |
 | `halt` | stops the task, as running past its last instruction does |
 
@@ -63,10 +66,11 @@ or a sum (`greeting+7`). `pc` takes a label or an instruction's number, counted 
 
 | Command | What it does |
 |-|-|
-| `run [TICKS]` | runs for that long, or until no task is running |
+| `run [TICKS]` | runs for that long, or until no task is running, or no key is unread and every running task is waiting for keys |
 | `stop TASK`, `resume TASK` | stops a task at once, or lets it go on |
 | `show TASK`, `set TASK REGISTER=VALUE...` | shows or alters its registers. A running task is stopped for just that long |
-| `locks`, `paper`, `dump ADDRESS COUNT` | shows the locks, all that's been typed, or memory, and disturbs nobody |
+| `type "STRING"` | adds any number of bytes, written as in a `text`, to the end of the unread keys. It takes no tick, and puts nothing on the paper |
+| `locks`, `keys`, `paper`, `dump ADDRESS COUNT` | shows the locks, the unread keys, all that's been printed, or memory, and disturbs nobody |
 
 With `--console`, when input and output are both a terminal, Ctrl-C ends a `run` between ticks, even
 one in the script. The transcript says `run is interrupted`, and the next command is taken. No task
@@ -76,53 +80,89 @@ is stopped, and no call retreats. At the prompt, Ctrl-C drops the half-typed lin
 The exit code is 1 for a mistake in the script or at the console, 2 for a wrong command line or
 input that can't be read, and 3 if the transcript couldn't be written, or 141 if its pipe was closed.
 
+## Reading keys
+A `read` locks the keyboard, and then the banks of its whole block. When it returns, `dst` is just
+past the last byte and `cnt` is the room that's left. To learn how much it read, however many
+retreats that took, set `src` to the start of the block and `measure`, as demos/greeter.ops does.
+
+A read never waits for a person inside the kernel. In each of its turns it looks for an unread key
+before it tries for any lock, and if there's none it retreats by itself:
+
+    * type "AD"
+    * run
+        23  greeter  calls read dst=0x2000 cnt=4096
+        23  greeter  locks keyboard, bank 2
+        25  greeter  RETREATS from read after 2 of 4096 bytes
+                       got "AD"
+                       unlocks keyboard, bank 2
+                       pc 4 -> 3, dst 0x2000 -> 0x2002, cnt 4096 -> 4094
+        25  greeter  waits for keys at pc=3 src=0x1013 dst=0x2002 cnt=4094 acc=0
+        25  every running task is waiting for keys
+
+The task is still running, but is between instructions, and `locks` says that it `is waiting for
+keys`. Its turns do nothing until one finds a key, and then it makes the call afresh. It keeps no
+place in any queue, so another reader may get the rest of its line. `stop`, `show` and `set` end the
+wait, and the task's next turn runs whatever is at `pc`. A fault or `cnt=0` needs no key.
+
 ## What's proved
 These hold for any number of tasks, and any programs and registers. They're about the machine itself:
 reading a script, labels and all, and writing the transcript are only tested. src/meaning.stet says
 what each instruction means.
 
 **Stops** (src/kernel.stet)
-- A stopped task holds no lock.
+- A stopped task holds no lock, and nor does one that's waiting for keys.
 - Stopping a task in a call leaves `pc` at that call, with the addresses and the count all moved by
   the amount that was done, and `acc` as it was.
-- Stopping, altering or resuming a task changes no other task, and no byte of memory or paper.
-- Resuming a task that's already running changes nothing.
+- Stopping, altering or resuming a task changes no other task, no byte of memory or paper, and no
+  unread key.
+- Resuming a task that's already running, or waiting for keys, changes nothing.
 
 **Turns** (src/kernel.stet)
 - A tick gives each task exactly one turn, in order, and a stopped task's turn does nothing.
-- `set`, `jump`, `loop` and `halt` do just what the table above says, and a call whose block runs
-  off the end of memory stops its task with nothing changed.
+- `set`, `jump`, `loop`, `measure` and `halt` do just what the table above says, and a call whose
+  block runs off the end of memory stops its task with nothing changed.
+- A read that has room for a key and finds none leaves its task waiting for keys, with the registers
+  that a stop would, and moves nothing.
 - Any other turn in a call either moves just the next bytes that the task's registers name, and
   advances them to match, or waits and moves nothing. So a resumed call obeys whatever the operator
-  put in the registers.
-- A call waits if another task holds a lock that it needs, and only then. A sleep never waits.
+  put in the registers. A call returns with its last byte, or a read with a newline, and no sooner.
+- In such a turn, a call waits if another task holds a lock that it needs, and only then. A sleep
+  never waits.
 - The kernel never panics in a turn, a stop, an edit or a resume.
 
-**Each byte exactly once** (src/interleaving.stet, moves.stet and exactly_once.stet)
+**Each byte exactly once** (src/interleaving.stet, moves.stet, exactly_once.stet and lone_reader.stet)
 - However it's stopped and resumed, a task reads and writes the same addresses in the same order as
-  it would alone: each byte of each call once, lowest first. If its registers are edited, this holds
-  afresh from the edit. Nothing but the tasks' calls changes memory or paper.
+  it would alone, given the same keys: each byte of each call once, lowest first. If its registers
+  are edited, this holds afresh from the edit. Nothing but the tasks' calls changes memory or paper.
+- Every key that's typed is stored by just one read, in the order typed, or is still unread, however
+  the readers are stopped, altered and resumed.
 - That doesn't mean that the result is the same. Any retreat, even for a `show`, lets other calls
-  in. They can type in the middle of a print, or change bytes that a copy has yet to read.
-- For a task that's alone, stops cost no time either: after each tick, memory, paper and the call's
-  arguments are as if it had never been stopped.
+  in. They can type in the middle of a print, change bytes that a copy has yet to read, or take the
+  rest of a read's line.
+- For a task that's alone, stops cost a copy, print or sleep no time either: after each tick, memory,
+  paper and the call's arguments are as if it had never been stopped.
+- For a task that's alone, a read returns with the same memory and registers, however its line is
+  split among `type` commands and however often it's stopped.
 
 **Locks** (src/kernel.stet and progress.stet)
-- Two calls never work on the same bank or on the teletype at once.
+- Two calls never work on the same bank, the teletype or the keyboard at once.
 - Calls never deadlock. A task that holds a lock only ever waits for a later one, and in every tick
-  that starts with a running task at or in a valid copy or print with bytes left, some task moves
-  bytes.
+  that starts with a running task at or in a valid copy or print with bytes left, or such a read with
+  a key to take, some task moves bytes. The one exception is a tick that starts with the keyboard
+  locked and no key unread. That tick frees the keyboard, so it never comes twice in a row.
 - It isn't proved how long any one call waits. One that needs two busy locks can wait for as long as
   the operator keeps making it retreat.
 
 **The operator's commands,** once they've been read (src/session.stet)
 - `stop`, `resume`, `show` and `set` change only the task that they name. They leave it the registers
   that a stop would, with just the changes that `set` gives. `show` and `set` leave it running if it
-  was, and stopped if it was.
-- `run` is just its number of ticks. It's fewer only if no task is left running, or it found that
-  Ctrl-C had been pressed. Then it starts no other tick, and nothing but whole ticks has touched the
-  kernel. Finding that Ctrl-C was pressed is only tested.
-- `locks`, `paper` and `dump` change nothing in the kernel.
+  was, and stopped if it was, and end any wait for keys.
+- `run` is just its number of ticks. It's fewer only if no task is left running, or no key is unread
+  and every running task is waiting for keys, or it found that Ctrl-C had been pressed. Then it starts
+  no other tick, and nothing but whole ticks has touched the kernel. Finding that Ctrl-C was pressed
+  is only tested.
+- `type` adds its bytes to the end of the unread keys, and changes nothing else.
+- `locks`, `keys`, `paper` and `dump` change nothing in the kernel.
 
 The claims on commands cover those that finish and whose transcript could be written.
 
@@ -130,13 +170,15 @@ The claims on commands cover those that finish and whose transcript could be wri
 - The transcript: what the kernel reports in a run, and all of the words. Generated scripts of three
   tasks are run from their text, and each command's whole reply is compared with that of a plain
   machine that updates its registers after every byte.
-- That the transcript's retreats are true. On generated runs, memory and paper are rebuilt from the
-  transcript alone, and each retreat's `unlocks` is compared with the locks that came free.
+- That the transcript's retreats are true. On generated runs, memory, paper and the keys that were
+  read are rebuilt from the transcript alone, and the `unlocks` of each retreat that the operator
+  causes is compared with the locks that came free.
 - Reading scripts, the command line, the console and the exit codes. Generated tasks have labels on
   any of their lines, and generated scripts and console input have any mixture of line endings.
 - Ctrl-C, on a simulated terminal and on a real one (test/terminal.py, which needs Python 3).
   Generated runs are broken into, and their transcript and kernel are compared with a counted run's.
-- A print and a copy of all memory, with a retreat after every tick, through the built program.
+- A print and a copy of all memory, with a retreat after every tick, through the built program. So
+  too a read of all memory, with a retreat after every key, and a `type` of a million keys.
 
 ## What's checked as it runs
 Outside the kernel, some indexes and sizes are checked and not proved, such as that a command's task

@@ -1,7 +1,10 @@
 # Notes
 
 ## Open questions about the spec
-There are none.
+- What should a read do if the echo switch changes while it's in the kernel? The ticket doesn't say.
+  It can't echo without `tty`, and waiting for `tty` while it holds later locks could deadlock
+  (rule 6). So for now it retreats in its next turn, and makes its call afresh. After `echo on`,
+  that can let another reader have the rest of its line.
 
 ## Rules that must always hold
 1. A stopped task never holds a kernel lock.
@@ -22,15 +25,18 @@ There are none.
    readers are stopped, altered and resumed.
 10. A task that's waiting for keys holds no lock, so a visitor who walks away holds up no other task.
 11. A line lands in a lone reader's memory the same, and leaves it the same registers, however the
-    line is split among `type` commands and however often the reader is stopped.
+    line is split among `type` commands, however often the reader is stopped, and whether echo is
+    on or off.
+12. Each key that's read while echo is on appears on the paper exactly once, in order, however the
+    reader is stopped and resumed. No other key is echoed.
 
 ## Other rules
 - Tasks take their turns in the script's order. A call traps, locks and starts work in one turn, so
   a restart costs no time if its locks are still free. A call with `cnt=0` takes one tick and no
   locks.
-- A call takes the teletype's or the keyboard's lock first, then its banks' in rising order, and
-  keeps those that it has while it waits for the next. A read locks the banks of its whole block,
-  however short the line turns out to be.
+- A call takes the locks that it needs in one order: the teletype's, the keyboard's, and then its
+  banks', rising. It keeps those that it has while it waits for the next. A read needs the teletype's
+  while echo is on, and locks the banks of its whole block, however short the line turns out to be.
 - A sleep pauses while its task is stopped, and `cnt` holds the ticks that are left.
 - A copy whose blocks overlap goes upward a byte at a time, so a destination just above the source
   repeats the first bytes. Where it's split makes no difference.
@@ -49,13 +55,19 @@ There are none.
   one that's queuing for the keyboard retreats too. A fault or `cnt=0` needs no key.
 - A task that's waiting for keys is running, but is between instructions. It makes its call afresh
   in the first turn that finds an unread key, so another reader may get the rest of its line.
-  `stop`, `show` and `set` end the wait, and `resume` doesn't.
+  `stop`, `show` and `set` end the wait, and `resume` and `echo` don't.
 - One key in a tick is each read's pace. If a read returns, a later task's can take the next key in
   the same tick.
 - `type` takes one string of any length, even an empty one. It takes no tick, and says nothing.
+- `echo on` and `echo off` set one switch, which starts off. They take no tick, and say nothing. A
+  key is echoed if the switch is on in the turn that stores it, however it stood when it was typed.
+- A read that's working or queuing when the switch changes keeps its locks until its next turn. Then
+  it retreats by itself, and makes its call afresh in that same turn, unless there's no key. If the
+  switch has been put back by then, it just goes on.
+- A read that echoes reports only what it `got`, and has no `typed` line.
 - `measure` sets `cnt` to `dst` minus `src`, or to 0 if `dst` is lower.
-- No word is reserved: `type`, `keys`, `read`, `measure` and `keyboard` can name a task, a text or a
-  label.
+- No word is reserved: `type`, `keys`, `read`, `measure`, `keyboard`, `echo`, `on` and `off` can name
+  a task, a text or a label.
 - A task that has halted is simply stopped. It halts again if it's resumed with the same `pc`.
 - The clock stands still while no task is running, or while no key is unread and every running task
   is waiting for keys. A `run` ends then and says which, even if its count has just run out.

@@ -11,6 +11,7 @@ import ./meaning {
 pub type Call {
   pub readonly service: Service,
   pub readonly caller: Registers,  // as the trap left them, with pc already past the call
+  pub readonly is_echoing: Bool,   // whether it's a read that types its keys on the paper
   pub readonly done: u16 = 0,
   pub readonly has_newline: Bool = false,  // whether a read has stored one
 }
@@ -26,13 +27,14 @@ fn is_in_memory(service: Service, registers: Registers) -> Bool {
 
 // Traps into the kernel from the instruction at pc. Returns none if a block runs off the end of
 // memory.
-pub fn enter(service: Service, registers: Registers) -> Call? {
+pub fn enter(service: Service, registers: Registers, is_echo_on: Bool = false) -> Call? {
   require registers.pc < u16.max_value()
   claim (result is not none) == fits(service, registers)
   claim if result is some(call) { call.service == service and call.retreat() == registers }
 
   if not is_in_memory(service, registers) { return none }
-  Call { service, caller: Registers { ..registers, pc: registers.pc + 1 } }
+  caller = Registers { ..registers, pc: registers.pc + 1 }
+  Call { service, caller, is_echoing: service is :read_keys and is_echo_on }
 }
 
 pub fn Call.is_finished(self) -> Bool { @done == @caller.cnt or @has_newline }
@@ -62,6 +64,7 @@ pub fn Call.work(edit self, edit memory: Memory, edit paper: List<u8>, edit keys
     :print_text => paper.extend(memory[from..from + amount])
     :read_keys => if amount > 0 {
       memory[to] = keys.read_key()
+      if @is_echoing { paper.push(memory[to]) }
       @has_newline = memory[to] == '\n'
     }
     :sleep => {}

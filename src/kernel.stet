@@ -39,6 +39,7 @@ pub type Kernel {
   pub readonly memory: Memory,
   pub readonly keys: KeyQueue,
   pub readonly paper: List<u8> = [],  // all that the teletype has typed
+  pub readonly is_echo_on: Bool = false,
   pub readonly clock: Size = 0,
 }
   // A stopped task never holds a lock.
@@ -217,6 +218,8 @@ pub fn Kernel.type_keys(edit self, keys: [u8]) {
   @keys.add(keys)
 }
 
+pub fn Kernel.set_echo(edit self, is_on: Bool) { @is_echo_on = is_on }
+
 // Whether nothing can happen until the operator does something.
 pub fn Kernel.is_idle(self) -> Bool {
   @tasks.all(task => {
@@ -269,7 +272,7 @@ fn Kernel.execute(edit self, id: TaskId, edit events: List<Event>) {
     some(:set(changes)) => :ready(Registers { ..registers, pc: registers.pc + 1 }.changed(changes))
     some(:count_down(target)) => :ready(counted_down(registers, target))
     some(:measure) => :ready(measured(registers))
-    some(:call(service)) => trap(id, service, registers, edit events)
+    some(:call(service)) => trap(id, service, registers, @is_echo_on, edit events)
     some(:halt) | none => {
       events.push(Event { task: id, kind: :halted(registers) })
       :stopped(registers)
@@ -295,10 +298,16 @@ fn measured(registers: Registers) -> Registers {
 }
 
 // A fault is just another clean stop: the operator can mend the registers and resume the call.
-fn trap(id: TaskId, service: Service, registers: Registers, edit events: List<Event>) -> State {
+fn trap(
+  id: TaskId,
+  service: Service,
+  registers: Registers,
+  is_echo_on: Bool,
+  edit events: List<Event>,
+) -> State {
   require registers.pc < u16.max_value()
 
-  call = calls.enter(service, registers) else {
+  call = calls.enter(service, registers, is_echo_on) else {
     events.push(Event { task: id, kind: :faulted(service, registers) })
     return :stopped(registers)
   }

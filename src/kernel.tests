@@ -134,6 +134,19 @@ test "a read that runs out of keys lets go of its locks, and goes on when there 
   expect kernel.memory[100..105] == "ABC\n\0".bytes and kernel.keys.unread() == "D".bytes
 }
 
+test "a read types each key in the turn that stores it, if echo is on then" {
+  var kernel = boot([one_call(:read_keys, 0, 100, 9)])
+  is_on = each(true, false)
+  kernel.set_echo(not is_on)
+  kernel.type_keys("A\0\nB")
+  kernel.set_echo(is_on)
+  for stored in 0..=3 {
+    kernel.run_for(1)
+    expect kernel.keys.read_count == stored
+    expect kernel.paper == "A\0\n".bytes[..if is_on { stored } else { 0 }]
+  }
+}
+
 type Pause = Int where 0 <= it <= 3
 
 // Each key is typed by itself. Then some ticks pass, and the reader may be stopped.

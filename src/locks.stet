@@ -25,7 +25,7 @@ pub fn is_needed(call: Call, lock: Lock) -> Bool {
 
   Call { service, caller, .. } = call
   if caller.cnt == 0 { return false }
-  if lock == teletype { return service is :print_text }
+  if lock == teletype { return service is :print_text or call.is_echoing }
   if lock == keyboard { return service is :read_keys }
 
   (service.uses_src and touches_bank(caller.src, caller.cnt, lock - first_bank))

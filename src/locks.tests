@@ -30,6 +30,13 @@ test "a call locks just what it touches" {
   expect taken_for(call_of(:sleep, 0, 0, 9)).is_empty()
 }
 
+test "echo adds the teletype to the locks of a read that has room for a key, and of no other call" {
+  (service, cnt) = (each(Service.all), each(u16(0), 2))
+  echoing = calls.enter(service, Registers { cnt }, is_echo_on: true) else panic("it's in memory")
+  added: List<Int> = if service is :read_keys and cnt > 0 { [teletype] } else { [] }
+  expect taken_for(echoing) == added + taken_for(call_of(service, 0, 0, cnt))
+}
+
 test "a call keeps the locks below a busy one, and takes the rest when it's released" {
   var locks = Locks.new()
   wide = call_of(:copy_block, 0x1000, 0x2fff, 2)

@@ -41,6 +41,12 @@ fn Pair.resume(edit self, id: Who) {
   @plain.tasks[id].is_stopped = false
 }
 
+fn Pair.set_echo(edit self, is_on: Bool) {
+  @real.set_echo(is_on)
+  @plain.is_echo_on = is_on
+  @expect_agreement()
+}
+
 fn Pair.expect_agreement(self) {
   expect @real.paper == @plain.paper and @real.keys.unread() == @plain.keys
   for id, task in @plain.tasks {
@@ -52,9 +58,11 @@ fn Pair.expect_agreement(self) {
 
 test "three tasks and an operator agree with the plain machine" (
   pieces: [List<Piece>; 3],
+  is_echo_on: Bool,
   steps: List<Step>,
 ) {
   var pair = Pair.new(pieces.map(each_task => Program(each_task.flat_map(instructions))))
+  pair.set_echo(is_echo_on)
   for step in steps {
     match step {
       :run(ticks) => pair.run(ticks)

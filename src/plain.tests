@@ -27,6 +27,7 @@ pub data PlainMachine {
   memory: Memory,
   paper: List<u8> = [],
   keys: List<u8> = [],  // the unread ones
+  is_echo_on: Bool = false,
   clock: Int = 0,
   transcript: Text = "",
 }
@@ -42,7 +43,7 @@ fn apply(edit registers: Registers, changes: Changes) {
 }
 
 // Returns the sorted locks of every byte that a call will touch, or none if one isn't in memory.
-fn locks_for(service: Service, registers: Registers) -> List<Int>? {
+fn locks_for(service: Service, registers: Registers, is_echo_on: Bool) -> List<Int>? {
   starts: List<u16> = match service {
     :copy_block => [registers.src, registers.dst]
     :print_text => [registers.src]
@@ -58,6 +59,7 @@ fn locks_for(service: Service, registers: Registers) -> List<Int>? {
       wanted.push_unique(2 + address / 4096)
       if service is :print_text { wanted.push_unique(0) }
       if service is :read_keys { wanted.push_unique(1) }
+      if service is :read_keys and is_echo_on { wanted.push_unique(0) }
     }
   }
 
@@ -123,7 +125,7 @@ fn PlainMachine.begin_call(edit self, id: Int, service: Service) -> PlainCall? {
     :sleep => "sleep cnt={start.cnt}"
   }
 
-  wanted = locks_for(service, start) else {
+  wanted = locks_for(service, start, @is_echo_on) else {
     @tasks[id].is_stopped = true
     @say(id, "FAULTS at pc={start.pc}: {words} runs off the end of memory")
     return none
@@ -170,6 +172,7 @@ fn PlainMachine.move_bytes(edit self, id: Int, edit call: PlainCall) {
     if call.service is :read_keys {
       key = @keys.remove(0)
       @memory[registers.dst] = key
+      if @is_echo_on { @paper.push(key) }
       call.got.push(key)
       registers.dst += 1
     }

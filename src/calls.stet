@@ -43,6 +43,11 @@ pub fn Call.is_out_of_keys(self, keys: KeyQueue) -> Bool {
   @service is :read_keys and not @is_finished() and not keys.has_unread()
 }
 
+// Whether it's a read that was made with the echo switch the other way.
+pub fn Call.is_outdated(self, is_echo_on: Bool) -> Bool {
+  @service is :read_keys and @is_echoing != is_echo_on
+}
+
 // Does one tick's work.
 pub fn Call.work(edit self, edit memory: Memory, edit paper: List<u8>, edit keys: KeyQueue) {
   proved require not @has_newline and not @is_out_of_keys(keys)

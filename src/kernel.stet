@@ -26,6 +26,7 @@ pub type EventKind =
   | locked(LockSet)
   | returned(Exit)
   | ran_out_of_keys(Exit)
+  | outdated(Exit)
   | faulted(Service, Registers)
   | halted(Registers)
 
@@ -218,6 +219,7 @@ pub fn Kernel.type_keys(edit self, keys: [u8]) {
   @keys.add(keys)
 }
 
+// A read that's under way sees the change in its next turn, before it takes another key.
 pub fn Kernel.set_echo(edit self, is_on: Bool) { @is_echo_on = is_on }
 
 // Whether nothing can happen until the operator does something.
@@ -265,6 +267,10 @@ fn Kernel.execute(edit self, id: TaskId, edit events: List<Event>) {
   registers = match @tasks[id].state {
     :ready(current) => current
     :awaiting_keys(current) if @keys.has_unread() => current
+    :locking(call, _) | :working(call)
+        if call.is_outdated(@is_echo_on) and not call.is_out_of_keys(@keys) => {
+      @retreat_to_restart(id, edit events)
+    }
     else => return
   }
 
@@ -278,6 +284,22 @@ fn Kernel.execute(edit self, id: TaskId, edit events: List<Event>) {
       :stopped(registers)
     }
   }
+}
+
+// A read needs other locks once the echo switch has changed. It can't just add the teletype's,
+// which comes first, since a print may hold that and be waiting for one of the read's banks. So it
+// lets go of them all, and this returns the registers for making the call afresh.
+fn Kernel.retreat_to_restart(edit self, id: TaskId, edit events: List<Event>) -> Registers {
+  require id < @tasks.size
+  proved require @tasks[id].state is :locking(_, _) | :working(_)
+
+  (:locking(call, _) | :working(call)) = @tasks[id].state else panic("the task is in a read")
+  exit = exit_of(call, @locks.held_by(id), @paper, @keys)
+  registers = exit.call.retreat()
+  @locks.release(id)
+  @tasks[id].state = :ready(registers)
+  events.push(Event { task: id, kind: :outdated(exit) })
+  registers
 }
 
 fn counted_down(registers: Registers, target: u16) -> Registers {

@@ -1,4 +1,4 @@
-import ./drawn { Count, Press }
+import ./drawn { Count, Press, keys_of }
 import ./machine { memory_size }
 
 const alphabet = "abcdefghijklmnopqrstuvwxyz"
@@ -147,6 +147,32 @@ test "a read types each key in the turn that stores it, if echo is on then" {
   }
 }
 
+test "turning echo on doesn't deadlock a read with a print that's waiting for its bank" {
+  var kernel = boot([one_call(:read_keys, 0, 100, 9), one_call(:print_text, 0, 0, 3)])
+  kernel.type_keys("WXYZ\n")
+  kernel.run_for(3)
+  expect kernel.locks.owners[..3] == [1, 0, 0]
+
+  kernel.set_echo(true)
+  kernel.run_for(1)
+  expect kernel.locks.owners[..3] == [1, none, 1]
+  kernel.run_for(9)
+  expect kernel.is_idle() and kernel.paper == "abcYZ\n".bytes
+  expect kernel.memory[100..106] == "WXYZ\n\0".bytes
+}
+
+test "a read that's queuing for the teletype goes on without it when echo is turned off" {
+  var kernel = boot([one_call(:print_text, 0, 0, 26), one_call(:read_keys, 0, 0x1000, 9)])
+  kernel.set_echo(true)
+  kernel.type_keys("PW\n")
+  kernel.run_for(3)
+  expect kernel.tasks[1].state is :locking(_, some(0))
+
+  kernel.set_echo(false)
+  kernel.run_for(3)
+  expect kernel.memory[0x1000..0x1003] == "PW\n".bytes and kernel.paper == "abcde".bytes
+}
+
 type Pause = Int where 0 <= it <= 3
 
 // Each key is typed by itself. Then some ticks pass, and the reader may be stopped.
@@ -170,4 +196,36 @@ test "a line lands the same, however it's typed and its reader is stopped" (
   pestered.run_to_end()
   expect pestered.tasks == calm.tasks and pestered.memory == calm.memory
   expect pestered.keys.unread() == calm.keys.unread()
+}
+
+// Before each tick, the switch is set, some keys are typed, and the reader may be stopped.
+test "echo puts just the keys that are read while it's on on the paper, and changes nothing else" (
+  steps: List<(Bool, List<Press>, Bool)>,
+  cnt: Count,
+) {
+  var quiet = boot([one_call(:read_keys, 7, 0x0ffe, cnt) + [:set(Changes { pc: 0 })]])
+  var switched = copy quiet, echoed = List<u8>()
+  for (is_on, presses, is_stopped) in steps {
+    switched.set_echo(is_on)
+    quiet.type_keys(keys_of(presses))
+    switched.type_keys(keys_of(presses))
+    if is_stopped {
+      _ = switched.stop(0)
+      switched.resume(0)
+    }
+
+    first = quiet.keys.read_count
+    quiet.run_for(1)
+    switched.run_for(1)
+    if is_on {
+      echoed.extend(quiet.keys.typed[first..quiet.keys.read_count])
+    }
+
+    expect switched.paper == echoed and quiet.paper.is_empty()
+    expect switched.memory == quiet.memory and switched.keys == quiet.keys
+  }
+
+  _ = quiet.stop(0)
+  _ = switched.stop(0)
+  expect switched.tasks == quiet.tasks
 }

@@ -9,6 +9,7 @@ type Step =
   | stop(Who)
   | resume(Who)
   | type_keys(List<Press>)
+  | set_echo(Bool)
   | pester(Who, ticks: Small)
   | alter(Who, pc: Small?, src: Place?, dst: Place?, cnt: Count?)
 
@@ -72,6 +73,7 @@ test "three tasks and an operator agree with the plain machine" (
         pair.real.type_keys(keys_of(presses))
         pair.plain.keys.extend(keys_of(presses))
       }
+      :set_echo(is_on) => pair.set_echo(is_on)
       :pester(id, ticks) => for _ in 0..ticks {
         pair.run(1)
         pair.stop(id)

@@ -97,6 +97,15 @@ fn PlainMachine.turn(edit self, id: Int) {
 }
 
 fn PlainMachine.turn_in_call(edit self, id: Int, service: Service) {
+  // A read with a key to take starts again if it's wrong about needing the teletype.
+  if service is :read_keys
+      and not @keys.is_empty()
+      and @tasks[id].call is some(earlier)
+      and (@tasks[id].held + earlier.wanted).has(0) != @is_echo_on {
+    @report_retreat(id, earlier)
+    @tasks[id].call = none
+  }
+
   var call = @tasks[id].call.take() else @begin_call(id, service) else return
   if service is :read_keys and @tasks[id].registers.cnt > 0 and @keys.is_empty() {
     @report_retreat(id, call)

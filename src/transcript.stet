@@ -50,6 +50,7 @@ pub fn Transcript.report(edit self, kernel: Kernel, event: Event) {
       @report_retreat(kernel, task, exit, registers)
       @say(kernel, task, "waits for keys at {register_text(registers)}")
     }
+    :outdated(exit) => @report_retreat(kernel, task, exit, exit.call.retreat())
     :faulted(service, registers) => {
       call = "{service.mnemonic} {arguments(service, registers)}"
       @say(kernel, task, "FAULTS at pc={registers.pc}: {call} runs off the end of memory")

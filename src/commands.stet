@@ -10,13 +10,15 @@ pub type Command =
   | show(TaskId)
   | set(TaskId, Changes)
   | type_keys(List<u8>)
+  | set_echo(is_on: Bool)
   | dump(Block)
   | keys
   | locks
   | paper
 
 const usage = "expected run [TICKS], stop TASK, resume TASK, show TASK, "
-  + `set TASK REGISTER=VALUE..., type "STRING", dump ADDRESS COUNT, keys, locks or paper`
+  + `set TASK REGISTER=VALUE..., type "STRING", echo on, echo off, `
+  + "dump ADDRESS COUNT, keys, locks or paper"
 
 pub fn parse(line: Line, setup: Setup) -> Command {
   if line.words.first() == "type" {
@@ -35,6 +37,9 @@ pub fn parse(line: Line, setup: Setup) -> Command {
       id = setup.task_id(name)
       :set(id, syntax.parse_changes(line.words[2..], setup.texts, setup.tasks[id].labels))
     }
+    ["echo", "on"] => :set_echo(true)
+    ["echo", "off"] => :set_echo(false)
+    ["echo", ..] => refuse("expected echo on or echo off")
     ["dump", start, count] => {
       address = syntax.parse_value(start, setup.texts)
       size = syntax.parse_value(count, setup.texts)

@@ -194,6 +194,10 @@ pub spec fn only_adds_keys(before: Kernel, keys: [u8], after: Kernel) -> Bool {
     and after == Kernel { ..before, keys: after.keys }
 }
 
+pub spec fn only_sets_echo(before: Kernel, is_on: Bool, after: Kernel) -> Bool {
+  after == Kernel { ..before, is_echo_on: is_on }
+}
+
 spec fn should_hold(state: State, lock: Lock) -> Bool {
   match state {
     :stopped(_) | :ready(_) | :awaiting_keys(_) | :locking(_, none) => false
@@ -220,7 +224,11 @@ pub fn Kernel.type_keys(edit self, keys: [u8]) {
 }
 
 // A read that's under way sees the change in its next turn, before it takes another key.
-pub fn Kernel.set_echo(edit self, is_on: Bool) { @is_echo_on = is_on }
+pub fn Kernel.set_echo(edit self, is_on: Bool) {
+  claim only_sets_echo(old self, is_on, self)
+
+  @is_echo_on = is_on
+}
 
 // Whether nothing can happen until the operator does something.
 pub fn Kernel.is_idle(self) -> Bool {

@@ -13,6 +13,7 @@ type Order =
   | show(Who)
   | set(Who, pc: Small?, src: Place?, dst: Place?, cnt: Count?, acc: Small?)
   | type_keys(List<Press>)
+  | set_echo(Bool)
   | keys
   | locks
   | paper
@@ -105,6 +106,10 @@ fn Rehearsal.follow(edit self, order: Order) {
     :type_keys(presses) => {
       @plain.keys.extend(keys_of(presses))
       @add("type \"{spelled(keys_of(presses))}\"")
+    }
+    :set_echo(is_on) => {
+      @plain.is_echo_on = is_on
+      @add(if is_on { "echo on" } else { "echo off" })
     }
     :keys => {
       @plain.announce("unread keys \"{spelled(@plain.keys)}\"")
@@ -244,6 +249,24 @@ test "drawn readers get the plain machine's transcript" (
 
   expect_the_same_replies(programs, steps.flat_map(((presses, step)) => [
     Step { ticks: 1, order: :type_keys(presses) },
+    step,
+  ]))
+}
+
+// Few of those change the switch under a read. In these, it's set before every step, while readers
+// share the teletype and the banks with prints.
+test "drawn readers and printers get the plain machine's transcript as echo is switched" (
+  calls: [(Place, Count, Place, Small); 3],
+  steps: List<(List<Press>, Bool, Step)>,
+) {
+  programs = calls.map(((dst, room, src, size)) => {
+    pieces = [Piece.call(:print_text, src, :bottom, size), :call(:read_keys, :bottom, dst, room)]
+    Program(pieces.flat_map(instructions) + [:set(Changes { pc: 0 })])
+  })
+
+  expect_the_same_replies(programs, steps.flat_map(((presses, is_on, step)) => [
+    Step { ticks: 0, order: :type_keys(presses) },
+    Step { ticks: 2, order: :set_echo(is_on) },
     step,
   ]))
 }

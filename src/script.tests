@@ -129,6 +129,8 @@ test "the operator may name tasks, texts and a task's own labels" {
       dump hi #hi
       locks
       paper
+      echo on
+      echo  off ; for a password
       """
   ).orders
   expect orders[1].words == "run 70000"
@@ -142,6 +144,8 @@ test "the operator may name tasks, texts and a task's own labels" {
     :dump(Block { address: 16, size: 2 }),
     :locks,
     :paper,
+    :set_echo(true),
+    :set_echo(false),
   ]
 }
 
@@ -167,6 +171,10 @@ test "a mistake in a command names its line" {
     (`type a "b"`, `8: expected type "STRING"`),
     (`type "a" "b"`, "8: only a comment may follow a string"),
     (`type "a`, "8: the string has no closing quote"),
+    ("echo", "8: expected echo on or echo off"),
+    ("echo ON", "8: expected echo on or echo off"),
+    ("echo on off", "8: expected echo on or echo off"),
+    (`echo on "a"`, "8: only a text may have a string"),
     ("go", "8: expected run [TICKS], stop TASK"),
     ("run\ntask c\nend", "9: texts and tasks go before the first command"),
   ] {

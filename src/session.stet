@@ -1,7 +1,9 @@
 // Carries out the operator's commands on a kernel, and writes the transcript.
 import ./assembler { Setup }
 import ./commands { Command }
-import ./kernel { Event, Kernel, apparent, changes_only_task, is_round, only_adds_keys }
+import ./kernel {
+  Event, Kernel, apparent, changes_only_task, is_round, only_adds_keys, only_sets_echo,
+}
 import ./machine { Changes, Registers, TaskId }
 import ./transcript { Transcript, register_text }
 
@@ -47,6 +49,7 @@ spec fn is_obeyed(before: Kernel, command: Command, may_end_early: Bool, after: 
     :show(id) => is_visited(before, id, Changes {}, after)
     :set(id, changes) => is_visited(before, id, changes, after)
     :type_keys(keys) => only_adds_keys(before, keys, after)
+    :set_echo(is_on) => only_sets_echo(before, is_on, after)
     :dump(_) | :keys | :locks | :paper => after == before
   }
 }
@@ -114,6 +117,7 @@ pub fn Session.obey<E>(edit self, command: Command, print: fn(Str) fails E) {
     :show(id) => @visit(id, none)
     :set(id, changes) => @visit(id, changes)
     :type_keys(keys) => @kernel.type_keys(keys)
+    :set_echo(is_on) => @kernel.set_echo(is_on)
     :dump(block) => {
       @transcript.show_memory(block.address, @kernel.memory[block.address..][..block.size])
     }

@@ -181,8 +181,36 @@ test "a read reports the keys that it got, though they're overwritten in the sam
   expect last_reply(reading + "\ndump 0x1000 2", rivals).ends_with(" ..\n")
 }
 
-test "the words for typing and reading may be names" {
-  word = each("type", "keys", "read", "measure", "keyboard")
+test "a read that's under way restarts in its next turn when the switch has changed" {
+  reading = "type \"ABCDE\"\nrun 3\necho on\n"
+  expect last_reply(reading, lone_reader) == ""
+  expect last_reply(reading + "run 1", lone_reader) == """
+         4  ann  RETREATS from read after 2 of 9 bytes
+                   got "AB"
+                   unlocks keyboard, bank 1
+                   pc 2 -> 1, dst 0x1000 -> 0x1002, cnt 9 -> 7
+         4  ann  calls read dst=0x1002 cnt=7
+         4  ann  locks tty, keyboard, bank 1
+
+    """
+  expect last_reply(reading + "run 2\necho off\nrun\npaper", lone_reader) == "        | CD\n"
+}
+
+test "a read just goes on if the switch stands as it did" {
+  (first, other) = each(("echo on\n", "echo off\n"), ("echo off\n", "echo on\n"))
+  reading = first + "type \"ABCDE\"\nrun 3\n"
+  expect last_reply(reading + each("", other) + first + "run 1", lone_reader) == ""
+}
+
+test "echo doesn't end a wait for keys, or add a retreat to a read that has run out of them" {
+  expect last_reply("run\necho on\necho off\nrun", lone_reader)
+    == "     2  every running task is waiting for keys\n"
+  expect last_reply("type \"AB\"\nrun 3\necho on\nrun", lone_reader)
+    == last_reply("type \"AB\"\nrun 3\nrun", lone_reader)
+}
+
+test "the words for typing, reading and echo may be names" {
+  word = each("type", "keys", "read", "measure", "keyboard", "echo", "on", "off")
   named = "text {word} 0 \"HI\"\ntask {word}\njump {word}\nhalt\n"
     + "{word}: set src={word} cnt=#{word}\nprint\nend\n"
   expect last_reply("run\nset {word} pc={word}\nresume {word}\nrun\npaper", named)
@@ -261,7 +289,7 @@ type Reader {
   unlocked: Text = "",
 }
 
-data ReadCall { service: Text, src: Int, dst: Int, cnt: Int, moved: Int = 0 }
+data ReadCall { service: Text, src: Int, dst: Int, cnt: Int, moved: Int = 0, has_tty: Bool = false }
 
 fn argument(words: [Str], prefix: Str) -> Int {
   word = words.first_where(word => word.starts_with(prefix)) else return 0
@@ -277,6 +305,7 @@ fn Reader.read(edit self, line: Str) {
       dst: argument(words, "dst="),
       cnt: argument(words, "cnt="),
     }
+    [_, name, "locks", "tty,", ..] => @calls[name].has_tty = true
     [_, name, "returns", "from", "read"] => @redo(name, "read", 0)  // Only `got` has its count.
     [_, name, "returns", "from", service] => @redo(name, service, @calls[name].cnt)
     [_, name, "RETREATS", "from", service, "after", done, "of", total, _] => {
@@ -305,6 +334,7 @@ fn Reader.read_detail(edit self, detail: Str) {
     expect got.size <= call.cnt and not got[..got.size - 1].has('\n')
     @memory[call.dst..call.dst + got.size].copy_from(got)
     @got.extend(got)
+    if call.has_tty { @paper.extend(got) }
   } else if detail.strip_prefix("unlocks ") is some(locks) {
     @unlocked = locks
   } else {
@@ -359,7 +389,12 @@ fn Session.obey_with_reader(edit self, command: Command, edit reader: Reader) {
   }
 }
 
-type Interruption = stop | resume | show | set(src: Place?, dst: Place?, cnt: Count?)
+type Interruption =
+  | stop
+  | resume
+  | show
+  | set(src: Place?, dst: Place?, cnt: Count?)
+  | set_echo(Bool)
 
 test "the transcript's retreats tell what was really moved and unlocked" (
   pieces: [List<Piece>; 3],
@@ -378,6 +413,7 @@ test "the transcript's retreats tell what was really moved and unlocked" (
       :stop => :stop(id)
       :resume => :resume(id)
       :show => :show(id)
+      :set_echo(is_on) => :set_echo(is_on)
       :set(src, dst, cnt) => :set(id, Changes { src: src?.address, dst: dst?.address, cnt })
     }
 

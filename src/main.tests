@@ -65,8 +65,10 @@ test "the greeter greets one visitor after another at the console" with scenario
       every running task is waiting for keys
       * paper
               | WHAT IS YOUR NAME?
+              | GRACE
               | HELLO, GRACE
               | WHAT IS YOUR NAME?
+              | ADA
               | HELLO, ADA
               | WHAT IS YOUR NAME?
 

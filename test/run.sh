@@ -40,6 +40,17 @@ test "$(tail -n 1 out)" = "        | ${memory#?}"
 test "$(grep -c RETREATS out)" = 32767
 test "$(tail -n 1 out)" = "        | $memory"
 
+# A read of all memory has the echo switch changed after every key, so every other key is echoed.
+{
+  printf 'task a\nset cnt=32768\nread\nmeasure\nprint\nend\n'
+  printf 'type "%s"\nrun 1\n' "$memory"
+  repeat 32768 "$(printf 'echo on\nrun 1\necho off\nrun 1')"
+  printf 'run\npaper\n'
+} > switch.ops
+"$PROGRAM" switch.ops > out
+test "$(grep -c RETREATS out)" = 32767
+test "$(tail -n 1 out)" = "        | $(echo "$memory" | sed 's/\(.\)./\1/g')$memory"
+
 # One console line types a million keys, which are read and printed a thousand at a time.
 keys=$(seq 1 199999 | tr -d '\n' | head -c 1000000)
 printf 'task a\nset src=0 dst=0 cnt=1000\nread\nmeasure\nprint\njump 0\nend\n' > echo.ops

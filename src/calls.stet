@@ -5,7 +5,7 @@
 import ./key_queue { KeyQueue }
 import ./machine { Memory, Registers, Service, memory_size }
 import ./meaning {
-  burst, copied, ends_line, fits, keys_taken, memory_after, shows_remainder, typed,
+  burst, copied, echoed, echoes, ends_line, fits, keys_taken, memory_after, shows_remainder, typed,
 }
 
 pub type Call {
@@ -18,6 +18,7 @@ pub type Call {
   claim @caller.pc >= 1 and @done <= @caller.cnt
   claim is_in_memory(@service, @caller)
   claim if @has_newline { @service is :read_keys and @done > 0 }
+  claim if @is_echoing { @service is :read_keys }
 
 fn is_in_memory(service: Service, registers: Registers) -> Bool {
   room = memory_size - Int(registers.cnt)
@@ -31,6 +32,7 @@ pub fn enter(service: Service, registers: Registers, is_echo_on: Bool = false) -
   require registers.pc < u16.max_value()
   claim (result is not none) == fits(service, registers)
   claim if result is some(call) { call.service == service and call.retreat() == registers }
+  claim if result is some(call) { call.is_echoing == echoes(service, is_echo_on) }
 
   if not is_in_memory(service, registers) { return none }
   caller = Registers { ..registers, pc: registers.pc + 1 }
@@ -56,8 +58,12 @@ pub fn Call.work(edit self, edit memory: Memory, edit paper: List<u8>, edit keys
   spec start = (old self).retreat()
   spec units = burst(old @service, start)
   claim @service == old @service and @caller == old @caller and @done == old @done + units
+  claim @is_echoing == old @is_echoing
   claim memory[..] == memory_after(@service, start, units, old memory, (old keys).unread())
-  claim paper == old paper + typed(@service, start, units, old memory)
+  claim paper
+    == old paper
+      + typed(@service, start, units, old memory)
+      + echoed(@service, @is_echoing, units, (old keys).unread())
   claim keys.typed == (old keys).typed
     and keys.read_count == (old keys).read_count + keys_taken(@service, units)
   claim @has_newline == (units > 0 and ends_line(@service, (old keys).unread().first() else 0))

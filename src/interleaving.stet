@@ -77,7 +77,9 @@ pub fn run_with_operator(edit kernel: Kernel, actions: [Action]) -> ProofOnly<Hi
   proof_only(history)
 }
 
-spec fn media(kernel: Kernel) -> Media { Media { memory: kernel.memory, paper: kernel.paper } }
+spec fn media(kernel: Kernel) -> Media {
+  Media { memory: kernel.memory, paper: kernel.paper, is_echo_on: kernel.is_echo_on }
+}
 
 pub spec fn typed_by(actions: [Action]) -> [u8] {
   last = actions.last() else return []

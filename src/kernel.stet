@@ -4,8 +4,8 @@ import ./key_queue { KeyQueue }
 import ./locks { Lock, LockSet, Locks, is_needed, lock_count }
 import ./machine { Changes, Memory, Program, Registers, Service, TaskId }
 import ./meaning {
-  burst, ends_line, fits, has_destination, has_source, keys_taken, lacks_key, memory_after, needs,
-  shows_remainder, stepped, typed,
+  burst, echoed, echoes, ends_line, fits, has_destination, has_source, keys_taken, lacks_key,
+  memory_after, needs, shows_remainder, stepped, typed,
 }
 
 pub type State =
@@ -97,13 +97,14 @@ pub spec fn apparent(state: State) -> Registers {
 // The oldest unread key. If there's none, no turn depends on what this is.
 pub spec fn next_key(kernel: Kernel) -> u8 { kernel.keys.unread().first() else 0 }
 
-// What one task's turn does, in terms of its apparent registers, the keys and the others' locks
-// alone. A stop leaves those registers as they were, so it can't change what a call goes on to do,
-// and an edit to them has to be obeyed.
+// What one task's turn does, in terms of its apparent registers, the keys, the echo switch and the
+// others' locks alone. A stop leaves those registers as they were, so it can't change what a call
+// goes on to do, and an edit to them has to be obeyed.
 pub spec fn is_turn(before: Kernel, id: TaskId, after: Kernel) -> Bool {
   if id >= before.tasks.size or id >= after.tasks.size { return false }
   (was, is_now) = (before.tasks[id].state, after.tasks[id].state)
   (program, start) = (before.tasks[id].program, apparent(was))
+  if is_in_outdated_read(after, id) { return false }
   if was is :stopped(_) { return is_now == was and has_same_data(before, after) }
 
   match program.get(start.pc) {
@@ -140,7 +141,11 @@ spec fn is_turn_in_call(before: Kernel, id: TaskId, service: Service, after: Ker
   units = burst(service, start)
   shows_remainder(service, start, units, now)
     and after.memory[..] == memory_after(service, start, units, before.memory, keys)
-    and after.paper == before.paper + typed(service, start, units, before.memory)
+    and after.paper
+      == before.paper
+        + typed(service, start, units, before.memory)
+        + echoed(service, before.is_echo_on, units, keys)
+    and after.is_echo_on == before.is_echo_on
     and after.keys.typed == before.keys.typed
     and after.keys.read_count == before.keys.read_count + keys_taken(service, units)
     and if now.cnt == 0 or ends_line(service, next_key(before)) {
@@ -150,6 +155,13 @@ spec fn is_turn_in_call(before: Kernel, id: TaskId, service: Service, after: Ker
     }
 }
 
+// Whether a task is in a read that it made with the echo switch the other way.
+pub spec fn is_in_outdated_read(kernel: Kernel, id: Int) -> Bool {
+  kernel.tasks.get(id) is some(task)
+    and task.state is :locking(call, _) | :working(call)
+    and call.is_echoing != echoes(call.service, kernel.is_echo_on)
+}
+
 pub spec fn is_in_the_way(
   kernel: Kernel,
   id: TaskId,
@@ -157,7 +169,9 @@ pub spec fn is_in_the_way(
   start: Registers,
   lock: Lock,
 ) -> Bool {
-  needs(service, start, lock) and kernel.locks.owners[lock] is some(owner) and owner != id
+  needs(service, start, kernel.is_echo_on, lock)
+    and kernel.locks.owners[lock] is some(owner)
+    and owner != id
 }
 
 // Whether the first `count` tasks have had one turn each, in order, and nothing else has happened.
@@ -173,7 +187,10 @@ pub spec fn is_round(before: Kernel, count: Size, after: Kernel) -> Bool {
 }
 
 pub spec fn has_same_data(before: Kernel, after: Kernel) -> Bool {
-  after.memory == before.memory and after.paper == before.paper and after.keys == before.keys
+  after.memory == before.memory
+    and after.paper == before.paper
+    and after.keys == before.keys
+    and after.is_echo_on == before.is_echo_on
 }
 
 // Whether every program, and every other task's state, is as it was.
@@ -208,7 +225,7 @@ spec fn should_hold(state: State, lock: Lock) -> Bool {
 
 pub fn Kernel.new(programs: [Program], memory: Memory) -> Kernel {
   claim result.memory == memory and result.paper.is_empty() and result.clock == 0
-  claim result.keys.unread().is_empty()
+  claim result.keys.unread().is_empty() and not result.is_echo_on
   claim result.tasks.size == programs.size and every id, task in result.tasks {
     task.program == programs[id] and task.state == :ready(Registers {})
   }
@@ -473,7 +490,7 @@ pub proof fn working_calls_share_nothing(
   require a < kernel.tasks.size, b < kernel.tasks.size, a != b
 
   claim if kernel.tasks[a].state is :working(first) and kernel.tasks[b].state is :working(second) {
-    not clash(first.service, first.caller, here, second.service, second.caller, there)
+    not clash(work_of(first), here, work_of(second), there)
   }
 }
 
@@ -492,39 +509,40 @@ pub proof fn a_turn_keeps_clear_of_working_calls(
   spec start = apparent(before.tasks[id].state)
   claim if before.tasks[other].state is :working(call)
       and before.tasks[id].program.get(start.pc) is some(:call(service))
-      and clash(service, start, here, call.service, call.caller, there) {
+      and clash(
+        Work { service, start, is_echo_on: before.is_echo_on },
+        here,
+        work_of(call),
+        there,
+      ) {
     has_same_data(before, after) and apparent(after.tasks[id].state) == start
   }
 }
 
+// A call, with the registers and the echo switch that it's made with.
+spec data Work { service: Service, start: Registers, is_echo_on: Bool }
+
+spec fn work_of(call: Call) -> Work {
+  Work { service: call.service, start: call.caller, is_echo_on: call.is_echoing }
+}
+
 // Whether two calls both type or both read, or one touches `here` and the other `there`, in the
 // same bank.
-spec fn clash(
-  first: Service,
-  first_start: Registers,
-  here: Size,
-  second: Service,
-  second_start: Registers,
-  there: Size,
-) -> Bool {
-  (types(first, first_start) and types(second, second_start))
-    or (reads(first, first_start) and reads(second, second_start))
-    or (touches(first, first_start, here)
-      and touches(second, second_start, there)
-      and here / 4096 == there / 4096)
+spec fn clash(first: Work, here: Size, second: Work, there: Size) -> Bool {
+  (types(first) and types(second))
+    or (reads(first) and reads(second))
+    or (touches(first, here) and touches(second, there) and here / 4096 == there / 4096)
 }
 
-spec fn types(service: Service, start: Registers) -> Bool {
-  service is :print_text and start.cnt > 0
+spec fn types(work: Work) -> Bool {
+  (work.service is :print_text and work.start.cnt > 0) or (reads(work) and work.is_echo_on)
 }
 
-spec fn reads(service: Service, start: Registers) -> Bool {
-  service is :read_keys and start.cnt > 0
-}
+spec fn reads(work: Work) -> Bool { work.service is :read_keys and work.start.cnt > 0 }
 
-spec fn touches(service: Service, start: Registers, address: Int) -> Bool {
-  (has_source(service) and 0 <= address - start.src < start.cnt)
-    or (has_destination(service) and 0 <= address - start.dst < start.cnt)
+spec fn touches(work: Work, address: Int) -> Bool {
+  (has_source(work.service) and 0 <= address - work.start.src < work.start.cnt)
+    or (has_destination(work.service) and 0 <= address - work.start.dst < work.start.cnt)
 }
 
 // A task that holds a lock is working, or is waiting for a higher one. So waits can't form a ring.

@@ -21,7 +21,7 @@ pub fn Locks.new() -> Locks { Locks { owners: [none; lock_count] } }
 
 // A call needs the lock of everything that it will touch between its trap and its return.
 pub fn is_needed(call: Call, lock: Lock) -> Bool {
-  claim result == needs(call.service, call.caller, lock)
+  claim result == needs(call.service, call.caller, call.is_echoing, lock)
 
   Call { service, caller, .. } = call
   if caller.cnt == 0 { return false }

@@ -83,6 +83,16 @@ pub spec fn typed(service: Service, start: Registers, done: Int, memory: [u8]) -
   }
 }
 
+// Whether a call types the keys that it takes.
+pub spec fn echoes(service: Service, is_echo_on: Bool) -> Bool {
+  service is :read_keys and is_echo_on
+}
+
+// What a call's first `done` units echo, while these keys are unread.
+pub spec fn echoed(service: Service, is_echo_on: Bool, done: Int, keys: [u8]) -> [u8] {
+  if echoes(service, is_echo_on) and 0 <= done <= keys.size { keys[..done] } else { [] }
+}
+
 // Whether `now` has the arguments for just what's left after those units. It says nothing of pc.
 pub spec fn shows_remainder(service: Service, start: Registers, done: Int, now: Registers) -> Bool {
   now.cnt == start.cnt - done
@@ -99,9 +109,9 @@ pub spec fn fits(service: Service, start: Registers) -> Bool {
 
 // Whether a call needs a lock: 0 for the teletype, 1 for the keyboard, or n + 2 for the nth 4 KiB
 // of memory.
-pub spec fn needs(service: Service, start: Registers, lock: Int) -> Bool {
+pub spec fn needs(service: Service, start: Registers, is_echo_on: Bool, lock: Int) -> Bool {
   if start.cnt == 0 or service is :sleep { return false }
-  if lock == 0 { return service is :print_text }
+  if lock == 0 { return service is :print_text or echoes(service, is_echo_on) }
   if lock == 1 { return service is :read_keys }
 
   (has_source(service) and spans(start.src, start.cnt, lock - 2))

@@ -2,8 +2,8 @@
 // often. None of this runs.
 import ./machine { Program, Registers, Service, TaskId }
 import ./meaning {
-  burst, ends_line, fits, has_destination, has_source, keys_taken, memory_after, shows_remainder,
-  stepped, typed,
+  burst, echoed, ends_line, fits, has_destination, has_source, keys_taken, memory_after,
+  shows_remainder, stepped, typed,
 }
 
 // One byte that a task copies or types, one key that it reads, or one tick that it sleeps.
@@ -12,11 +12,12 @@ pub spec data Move { task: Int, service: Service, src: Int, dst: Int, key: u8? }
 // The keys that these moves read, in order.
 pub spec fn keys_in(moves: [Move]) -> [u8] { moves.filter_map(move => move.key) }
 
-pub spec data Media { memory: [u8], paper: [u8] }
+pub spec data Media { memory: [u8], paper: [u8], is_echo_on: Bool }
 
-// Memory and paper after each of these moves has been made once, in order.
+// Memory and paper after each of these moves has been made once, in order. A key that's read goes
+// on the paper too, just if echo is on.
 pub spec fn replayed(first: Media, moves: [Move]) -> Media {
-  claim result.memory.size == first.memory.size
+  claim result.memory.size == first.memory.size and result.is_echo_on == first.is_echo_on
 
   move = moves.last() else return first
   before = replayed(first, moves[..moves.size - 1])
@@ -24,7 +25,12 @@ pub spec fn replayed(first: Media, moves: [Move]) -> Media {
   byte = source else return before
   match move.service {
     :copy_block | :read_keys if 0 <= move.dst < before.memory.size => {
-      Media { ..before, memory: before.memory.with_item_at(move.dst, byte) }
+      is_echoed = move.service is :read_keys and before.is_echo_on
+      Media {
+        ..before,
+        memory: before.memory.with_item_at(move.dst, byte),
+        paper: if is_echoed { before.paper + [byte] } else { before.paper },
+      }
     }
     :print_text => Media { ..before, paper: before.paper + [byte] }
     :copy_block | :read_keys | :sleep => before
@@ -185,7 +191,10 @@ pub proof fn moves_mean_the_call(
   spec moves = first_moves(task, service, start, count, keys)
   spec after = replayed(first, moves)
   claim after.memory == memory_after(service, start, count, first.memory, keys)
-  claim after.paper == first.paper + typed(service, start, count, first.memory)
+  claim after.paper
+    == first.paper
+      + typed(service, start, count, first.memory)
+      + echoed(service, first.is_echo_on, count, keys)
   claim keys_in(moves) == keys[..keys_taken(service, count)]
 
   if count > 0 {

@@ -1,20 +1,23 @@
 // The proof that calls never deadlock. The program never runs this.
-import ./kernel { Kernel, apparent, is_round, is_turn, spares_others }
-import ./locks { Lock, keyboard, lock_count }
+import ./kernel { Kernel, apparent, is_in_outdated_read, is_round, is_turn, spares_others }
+import ./locks { Lock, keyboard, lock_count, teletype }
 import ./machine { TaskId }
 import ./meaning { fits, lacks_key }
 
 // If any running task has bytes to copy or print, or a key to read, then some task moves bytes in
 // the next tick. A sleep or an empty call doesn't count, since it would get on even if all the rest
-// were stuck. The one exception is the tick that a read spends letting go of its locks.
+// were stuck. The exception is a tick that a read spends letting go of its locks, because it has
+// run out of keys or the echo switch has changed.
 pub proof fn some_transfer_gets_on(before: Kernel, after: Kernel, waiter: TaskId) {
   require is_round(before, before.tasks.size, after)
   require waiter < before.tasks.size, is_transferring(before, waiter)
 
   claim has_spent_read(before)
+    or has_outdated_read(before)
     or any id in 0..before.tasks.size { has_moved_bytes(before, id, after) }
 
   if not has_spent_read(before)
+      and not has_outdated_read(before)
       and every id in 0..before.tasks.size { not has_moved_bytes(before, id, after) } {
     a_still_round_stalls(before, before.tasks.size, after)
 
@@ -26,18 +29,63 @@ pub proof fn some_transfer_gets_on(before: Kernel, after: Kernel, waiter: TaskId
   }
 }
 
-// So that exception never comes in two ticks in a row: a tick that starts with no key unread ends
+// The first reason never comes in two ticks in a row: a tick that starts with no key unread ends
 // with the keyboard free.
 pub proof fn a_spent_read_lets_go(before: Kernel, after: Kernel) {
   require is_round(before, before.tasks.size, after), before.keys.unread().is_empty()
-  claim after.locks.owners[keyboard] is none
+  claim after.locks.owners[keyboard] is none and not has_spent_read(after)
 
   a_round_without_keys(before, before.tasks.size, after)
 }
 
-// Whether a read has taken the last key, and has yet to retreat.
+// The second comes at most once for each change of the switch, since no tick ends with such a read.
+pub proof fn an_outdated_read_lets_go(before: Kernel, after: Kernel) {
+  require is_round(before, before.tasks.size, after)
+  claim not has_outdated_read(after)
+
+  a_round_updates_reads(before, before.tasks.size, after)
+}
+
+spec fn has_outdated_read(kernel: Kernel) -> Bool {
+  any id in 0..kernel.tasks.size { is_in_outdated_read(kernel, id) }
+}
+
+proof fn a_round_updates_reads(before: Kernel, count: Size, after: Kernel) {
+  require is_round(before, count, after)
+  claim is_up_to_date(count, after) and after.tasks.size == before.tasks.size
+
+  if count > 0 {
+    last = count - 1
+    prove every middle: Kernel {
+      if is_round(before, last, middle)
+          and is_turn(middle, last, after)
+          and spares_others(middle, last, after) {
+        is_up_to_date(count, after) and after.tasks.size == before.tasks.size
+      }
+    } by {
+      a_round_updates_reads(before, last, middle)
+    }
+  }
+}
+
+spec fn is_up_to_date(count: Size, kernel: Kernel) -> Bool {
+  every id in 0..count { not is_in_outdated_read(kernel, id) }
+}
+
+// Whether no key is left, and a read that holds a lock has yet to retreat.
 spec fn has_spent_read(kernel: Kernel) -> Bool {
-  kernel.keys.unread().is_empty() and kernel.locks.owners[keyboard] is not none
+  kernel.keys.unread().is_empty()
+    and (kernel.locks.owners[keyboard] is not none or reader_at_teletype(kernel) is not none)
+}
+
+// The task that holds the teletype, if that's for a read.
+spec fn reader_at_teletype(kernel: Kernel) -> TaskId? {
+  id = kernel.locks.owners[teletype] else return none
+  if kernel.tasks[id].state is :locking(call, _) | :working(call) and call.service is :read_keys {
+    id
+  } else {
+    none
+  }
 }
 
 proof fn a_round_without_keys(before: Kernel, count: Size, after: Kernel) {
@@ -58,9 +106,11 @@ proof fn a_round_without_keys(before: Kernel, count: Size, after: Kernel) {
   }
 }
 
-// Whether no key is unread, and none of the first `count` tasks holds the keyboard.
+// Whether no key is unread, and none of the first `count` tasks holds a lock for a read.
 spec fn has_let_go(count: Size, kernel: Kernel) -> Bool {
-  kernel.keys.unread().is_empty() and if kernel.locks.owners[keyboard] is some(id) { id >= count }
+  kernel.keys.unread().is_empty()
+    and (if kernel.locks.owners[keyboard] is some(id) { id >= count })
+    and if reader_at_teletype(kernel) is some(id) { id >= count }
 }
 
 // Whether a task is running, and is in or at a valid call that has bytes left, and a key if it's a
@@ -98,6 +148,7 @@ spec fn holds_nothing(kernel: Kernel, id: TaskId) -> Bool {
 // lock, while the rest have yet to take their turns.
 spec fn is_stalled(before: Kernel, count: Size, after: Kernel) -> Bool {
   after.keys == before.keys
+    and after.is_echo_on == before.is_echo_on
     and not has_spent_read(after)
     and after.tasks.size == before.tasks.size
     and every id, task in before.tasks {
@@ -114,6 +165,7 @@ spec fn is_stalled(before: Kernel, count: Size, after: Kernel) -> Bool {
 // While nobody moves a byte, nobody lets go of a lock. So a task that had to wait is still stuck.
 proof fn a_still_round_stalls(before: Kernel, count: Size, after: Kernel) {
   require count <= before.tasks.size, is_round(before, count, after), not has_spent_read(before)
+  require not has_outdated_read(before)
   require every id in 0..count { not has_moved_bytes(before, id, after) }
   claim is_stalled(before, count, after)
 
@@ -135,7 +187,9 @@ proof fn a_still_round_stalls(before: Kernel, count: Size, after: Kernel) {
 proof fn a_still_turn_frees_nothing(before: Kernel, id: TaskId, after: Kernel) {
   require is_turn(before, id, after), spares_others(before, id, after)
   require not has_moved_bytes(before, id, after), not has_spent_read(before)
-  claim after.keys == before.keys and not has_spent_read(after)
+  require not is_in_outdated_read(before, id)
+  claim after.keys == before.keys and after.is_echo_on == before.is_echo_on
+  claim not has_spent_read(after)
 
   claim every lock in 0..lock_count {
     before.locks.owners[lock] is none or after.locks.owners[lock] == before.locks.owners[lock]

@@ -14,16 +14,19 @@ pub type Action =
   | resume(TaskId)
   | alter(TaskId, Changes)
   | type_keys(List<u8>)
+  | set_echo(Bool)
 
-// Every task's moves in the order that they were made, and the turns that each task has got on in,
-// each as the key that it found.
-pub spec data History { moves: [Move], turns: [[u8]] }
+// Every task's moves in the order that they were made, the same moves tick by tick, and the turns
+// that each task has got on in, each as the key that it found.
+pub spec data History { moves: [Move], ticks: [[Move]], turns: [[u8]] }
 
 // Starts from any state of the kernel. So to follow a task whose registers were altered, start just
 // after that.
 pub fn run_with_operator(edit kernel: Kernel, actions: [Action]) -> ProofOnly<History> {
-  // The history's moves, made once each, are all that has happened to memory and paper.
-  claim media(kernel) == replayed(media(old kernel), result.moves)
+  // The history's moves, made once each, are all that has happened to memory and paper. So a key is
+  // echoed once if the operator had left echo on for the tick that read it, and otherwise never.
+  claim media(kernel) == performed(media(old kernel), actions, result.ticks)
+  claim result.moves == joined(result.ticks) and result.ticks.size == ticks_in(actions)
   claim every move in result.moves { 0 <= move.task < kernel.tasks.size }
 
   // Every key is stored by just one of them, in the order typed, or is still unread.
@@ -31,17 +34,20 @@ pub fn run_with_operator(edit kernel: Kernel, actions: [Action]) -> ProofOnly<Hi
     == (old kernel).keys.unread() + typed_by(actions)
 
   // Each task's share of them, and its registers, are just those of the same task left alone for as
-  // many turns, with the same keys. In src/moves, that's proved to be each byte of each call once.
+  // many turns, with the same keys, wherever the echo switch stands. In src/moves, that's proved to
+  // be each byte of each call once.
   claim every id in 0..kernel.tasks.size {
     is_altered(actions, id) or is_as_if_alone(old kernel, id, result, kernel)
   }
 
   var events = List<Event>()
-  spec var history = History { moves: [], turns: kernel.tasks.map(_ => []) }
+  spec var history = History { moves: [], ticks: [], turns: kernel.tasks.map(_ => []) }
   for at, action in actions {
     invariant keys_in(history.moves) + kernel.keys.unread()
       == (old kernel).keys.unread() + typed_by(actions[..at])
-    invariant media(kernel) == replayed(media(old kernel), history.moves)
+    invariant media(kernel) == performed(media(old kernel), actions[..at], history.ticks)
+    invariant history.moves == joined(history.ticks)
+      and history.ticks.size == ticks_in(actions[..at])
 
     // Each action keeps every unaltered task in step with its lone self.
     invariant every id in 0..kernel.tasks.size {
@@ -54,7 +60,6 @@ pub fn run_with_operator(edit kernel: Kernel, actions: [Action]) -> ProofOnly<Hi
         kernel.tick(edit events)
         spec count = kernel.tasks.size
         proof a_round_is_its_moves(before, count, kernel, kernel)
-        proof replays_join(media(old kernel), history.moves, moves_in_round(before, count, kernel))
         prove every id in 0..count {
           if is_as_if_alone(old kernel, id, history, before) {
             is_as_if_alone(old kernel, id, with_round(history, before, kernel), kernel)
@@ -71,6 +76,7 @@ pub fn run_with_operator(edit kernel: Kernel, actions: [Action]) -> ProofOnly<Hi
         kernel.alter(id, changes)
       }
       :type_keys(keys) => kernel.type_keys(keys)
+      :set_echo(is_on) => kernel.set_echo(is_on)
     }
   }
 
@@ -80,6 +86,23 @@ pub fn run_with_operator(edit kernel: Kernel, actions: [Action]) -> ProofOnly<Hi
 spec fn media(kernel: Kernel) -> Media {
   Media { memory: kernel.memory, paper: kernel.paper, is_echo_on: kernel.is_echo_on }
 }
+
+// Memory, paper and the echo switch after these actions, if their ticks made these moves.
+spec fn performed(first: Media, actions: [Action], ticks: [[Move]]) -> Media {
+  action = actions.last() else return first
+  earlier = actions[..actions.size - 1]
+  match action {
+    :tick if ticks.last() is some(moves) => {
+      replayed(performed(first, earlier, ticks[..ticks.size - 1]), moves)
+    }
+    :set_echo(is_echo_on) => Media { ..performed(first, earlier, ticks), is_echo_on }
+    else => performed(first, earlier, ticks)
+  }
+}
+
+spec fn joined(ticks: [[Move]]) -> [Move] { ticks.flat_map(moves => moves) }
+
+spec fn ticks_in(actions: [Action]) -> Int { actions.count(action => action is :tick) }
 
 pub spec fn typed_by(actions: [Action]) -> [u8] {
   last = actions.last() else return []
@@ -137,6 +160,7 @@ spec fn key_found(before: Kernel, id: Int, after: Kernel) -> u8 {
 spec fn with_round(history: History, before: Kernel, after: Kernel) -> History {
   History {
     moves: history.moves + moves_in_round(before, before.tasks.size, after),
+    ticks: history.ticks + [moves_in_round(before, before.tasks.size, after)],
     turns: range_list(0, history.turns.size).map(id => {
       earlier = history.turns.get(id) else []
       if got_on(before, id, after) { earlier + [key_found(before, id, after)] } else { earlier }

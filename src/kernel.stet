@@ -102,9 +102,12 @@ pub spec fn next_key(kernel: Kernel) -> u8 { kernel.keys.unread().first() else 0
 // goes on to do, and an edit to them has to be obeyed.
 pub spec fn is_turn(before: Kernel, id: TaskId, after: Kernel) -> Bool {
   if id >= before.tasks.size or id >= after.tasks.size { return false }
+
+  // A read has caught up with the echo switch by the end of its turn.
+  if is_in_outdated_read(after, id) { return false }
+
   (was, is_now) = (before.tasks[id].state, after.tasks[id].state)
   (program, start) = (before.tasks[id].program, apparent(was))
-  if is_in_outdated_read(after, id) { return false }
   if was is :stopped(_) { return is_now == was and has_same_data(before, after) }
 
   match program.get(start.pc) {

@@ -1,5 +1,6 @@
-// The proof that a line lands the same, however it's typed and however its reader is stopped. The
-// program never runs this. It drives the real kernel so that the prover can follow a whole read.
+// The proof that a line lands the same, however it's typed, however its reader is stopped and
+// wherever the echo switch stands. The program never runs this. It drives the real kernel so that
+// the prover can follow a whole read.
 import ./interleaving { Action, typed_by }
 import ./kernel { Event, Kernel, apparent }
 import ./machine { Registers }
@@ -32,6 +33,7 @@ pub fn read_line(edit kernel: Kernel, start: Registers, line: [u8], actions: [Ac
       :stop(_) => _ = kernel.stop(0)
       :resume(_) => kernel.resume(0)
       :type_keys(keys) => kernel.type_keys(keys)
+      :set_echo(is_on) => kernel.set_echo(is_on)
       :alter(_, _) => {}
     }
   }

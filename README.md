@@ -70,7 +70,8 @@ or a sum (`greeting+7`). `pc` takes a label or an instruction's number, counted 
 | `stop TASK`, `resume TASK` | stops a task at once, or lets it go on |
 | `show TASK`, `set TASK REGISTER=VALUE...` | shows or alters its registers. A running task is stopped for just that long |
 | `type "STRING"` | adds any number of bytes, written as in a `text`, to the end of the unread keys. It takes no tick, and puts nothing on the paper |
-| `locks`, `keys`, `paper`, `dump ADDRESS COUNT` | shows the locks, the unread keys, all that's been printed, or memory, and disturbs nobody |
+| `echo on`, `echo off` | sets whether keys are typed on the paper as they're read. It starts off, takes no tick, and says nothing |
+| `locks`, `keys`, `paper`, `dump ADDRESS COUNT` | shows the locks, the unread keys, all that's been printed or echoed, or memory, and disturbs nobody |
 
 With `--console`, when input and output are both a terminal, Ctrl-C ends a `run` between ticks, even
 one in the script. The transcript says `run is interrupted`, and the next command is taken. No task
@@ -81,9 +82,10 @@ The exit code is 1 for a mistake in the script or at the console, 2 for a wrong 
 input that can't be read, and 3 if the transcript couldn't be written, or 141 if its pipe was closed.
 
 ## Reading keys
-A `read` locks the keyboard, and then the banks of its whole block. When it returns, `dst` is just
-past the last byte and `cnt` is the room that's left. To learn how much it read, however many
-retreats that took, set `src` to the start of the block and `measure`, as demos/greeter.ops does.
+A `read` locks the teletype if echo is on, then the keyboard, and then the banks of its whole block.
+When it returns, `dst` is just past the last byte and `cnt` is the room that's left. To learn how
+much it read, however many retreats that took, set `src` to the start of the block and `measure`, as
+demos/greeter.ops does.
 
 A read never waits for a person inside the kernel. In each of its turns it looks for an unread key
 before it tries for any lock, and if there's none it retreats by itself:
@@ -91,10 +93,10 @@ before it tries for any lock, and if there's none it retreats by itself:
     * type "AD"
     * run
         23  greeter  calls read dst=0x2000 cnt=4096
-        23  greeter  locks keyboard, bank 2
+        23  greeter  locks tty, keyboard, bank 2
         25  greeter  RETREATS from read after 2 of 4096 bytes
                        got "AD"
-                       unlocks keyboard, bank 2
+                       unlocks tty, keyboard, bank 2
                        pc 4 -> 3, dst 0x2000 -> 0x2002, cnt 4096 -> 4094
         25  greeter  waits for keys at pc=3 src=0x1013 dst=0x2002 cnt=4094 acc=0
         25  every running task is waiting for keys
@@ -103,6 +105,25 @@ The task is still running, but is between instructions, and `locks` says that it
 keys`. Its turns do nothing until one finds a key, and then it makes the call afresh. It keeps no
 place in any queue, so another reader may get the rest of its line. `stop`, `show` and `set` end the
 wait, and the task's next turn runs whatever is at `pc`. A fault or `cnt=0` needs no key.
+
+## Echo
+While echo is on, each key that a read stores is also typed on the paper in that turn, just as it is,
+even a newline. There's one switch for the whole machine, and the greeter turns it on:
+
+    * paper
+            | WHAT IS YOUR NAME?
+            | ADA
+            | HELLO, ADA
+
+A key is echoed when it's read, however the switch stood when it was typed. So `echo off` has to
+last until a password has been read. It only keeps it off the paper: the transcript shows what a read
+`got` either way, and never has a `typed` line for it.
+
+A read that echoes needs the `tty` lock, so it waits for a print, and a print waits for it. If the
+switch changes while a read is working or queuing, the read retreats by itself in its next turn, and
+makes its call afresh in that same turn, with the locks that it now needs. That costs a lone reader
+no time, but like any retreat it can let another reader have the rest of the line. Changing the
+switch doesn't end a wait for keys.
 
 ## What's proved
 These hold for any number of tasks, and any programs and registers. They're about the machine itself:
@@ -113,8 +134,8 @@ what each instruction means.
 - A stopped task holds no lock, and nor does one that's waiting for keys.
 - Stopping a task in a call leaves `pc` at that call, with the addresses and the count all moved by
   the amount that was done, and `acc` as it was.
-- Stopping, altering or resuming a task changes no other task, no byte of memory or paper, and no
-  unread key.
+- Stopping, altering or resuming a task changes no other task, no byte of memory or paper, no unread
+  key, and not the echo switch.
 - Resuming a task that's already running, or waiting for keys, changes nothing.
 
 **Turns** (src/kernel.stet)
@@ -142,14 +163,24 @@ what each instruction means.
 - For a task that's alone, stops cost a copy, print or sleep no time either: after each tick, memory,
   paper and the call's arguments are as if it had never been stopped.
 - For a task that's alone, a read returns with the same memory and registers, however its line is
-  split among `type` commands and however often it's stopped.
+  split among `type` commands, however often it's stopped, and whether echo is on, off or changed
+  partway.
+
+**Echo** (src/kernel.stet, interleaving.stet and echo_only.stet)
+- The switch starts off, and no task changes it.
+- Each key that's read while echo is on goes on the paper once, in the turn that stores it, however
+  the readers are stopped, altered and resumed and the switch is changed. All else on the paper was
+  put there by a print.
 
 **Locks** (src/kernel.stet and progress.stet)
-- Two calls never work on the same bank, the teletype or the keyboard at once.
+- Two calls never work on the same bank, the teletype or the keyboard at once. A read that echoes
+  counts as working on the teletype.
 - Calls never deadlock. A task that holds a lock only ever waits for a later one, and in every tick
   that starts with a running task at or in a valid copy or print with bytes left, or such a read with
-  a key to take, some task moves bytes. The one exception is a tick that starts with the keyboard
-  locked and no key unread. That tick frees the keyboard, so it never comes twice in a row.
+  a key to take, some task moves bytes. There are two exceptions, in which a read may spend the tick
+  letting go of its locks. One is a tick that starts with a read holding a lock and no key unread,
+  which never comes twice in a row. The other is the first tick after the echo switch has changed
+  under a read.
 - It isn't proved how long any one call waits. One that needs two busy locks can wait for as long as
   the operator keeps making it retreat.
 
@@ -162,6 +193,7 @@ what each instruction means.
   no other tick, and nothing but whole ticks has touched the kernel. Finding that Ctrl-C was pressed
   is only tested.
 - `type` adds its bytes to the end of the unread keys, and changes nothing else.
+- `echo on` and `echo off` set the switch, and change nothing else in the kernel.
 - `locks`, `keys`, `paper` and `dump` change nothing in the kernel.
 
 The claims on commands cover those that finish and whose transcript could be written.
@@ -178,7 +210,8 @@ The claims on commands cover those that finish and whose transcript could be wri
 - Ctrl-C, on a simulated terminal and on a real one (test/terminal.py, which needs Python 3).
   Generated runs are broken into, and their transcript and kernel are compared with a counted run's.
 - A print and a copy of all memory, with a retreat after every tick, through the built program. So
-  too a read of all memory, with a retreat after every key, and a `type` of a million keys.
+  too a read of all memory, with a retreat or a change of the echo switch after every key, and a
+  `type` of a million keys.
 
 ## What's checked as it runs
 Outside the kernel, some indexes and sizes are checked and not proved, such as that a command's task

@@ -127,8 +127,9 @@ switch doesn't end a wait for keys.
 
 ## What's proved
 These hold for any number of tasks, and any programs and registers. They're about the machine itself:
-reading a script, labels and all, and writing the transcript are only tested. src/meaning.stet says
-what each instruction means.
+reading a script, labels and all, and writing the transcript are only tested. That includes the
+registers, locks, keys and paper as they're shown to you. src/meaning.stet says what each instruction
+means.
 
 **Stops** (src/kernel.stet)
 - A stopped task holds no lock, and nor does one that's waiting for keys.
@@ -147,8 +148,8 @@ what each instruction means.
 - Any other turn in a call either moves just the next bytes that the task's registers name, and
   advances them to match, or waits and moves nothing. So a resumed call obeys whatever the operator
   put in the registers. A call returns with its last byte, or a read with a newline, and no sooner.
-- In such a turn, a call waits if another task holds a lock that it needs, and only then. A sleep
-  never waits.
+- Apart from waiting for keys, a call waits if another task holds a lock that it needs, and only
+  then. A sleep never waits for a lock.
 - The kernel never panics in a turn, a stop, an edit or a resume.
 
 **Each byte exactly once** (src/interleaving.stet, moves.stet, exactly_once.stet and lone_reader.stet)
@@ -157,10 +158,10 @@ what each instruction means.
   are edited, this holds afresh from the edit. Nothing but the tasks' calls changes memory or paper.
 - Every key that's typed is stored by just one read, in the order typed, or is still unread, however
   the readers are stopped, altered and resumed.
-- That doesn't mean that the result is the same. Any retreat, even for a `show`, lets other calls
-  in. They can type in the middle of a print, change bytes that a copy has yet to read, or take the
-  rest of a read's line.
-- For a task that's alone, stops cost a copy, print or sleep no time either: after each tick, memory,
+- With several tasks, the result can still differ. Any retreat lets other calls in, even one for a
+  `show` or a change of the echo switch. They can type in the middle of a print, change bytes that a
+  copy or a print has yet to read, or take the rest of a read's line.
+- For a task that's alone, stops cost a copy, print or sleep no time: after each tick, memory,
   paper and the call's arguments are as if it had never been stopped.
 - For a task that's alone, a read returns with the same memory and registers, however its line is
   split among `type` commands, however often it's stopped, and whether echo is on, off or changed
@@ -175,12 +176,10 @@ what each instruction means.
 **Locks** (src/kernel.stet and progress.stet)
 - Two calls never work on the same bank, the teletype or the keyboard at once. A read that echoes
   counts as working on the teletype.
-- Calls never deadlock. A task that holds a lock only ever waits for a later one, and in every tick
-  that starts with a running task at or in a valid copy or print with bytes left, or such a read with
-  a key to take, some task moves bytes. There are two exceptions, in which a read may spend the tick
-  letting go of its locks. One is a tick that starts with a read holding a lock and no key unread,
-  which never comes twice in a row. The other is the first tick after the echo switch has changed
-  under a read.
+- Calls never deadlock. Locks are taken in one order, and if a running task has bytes to copy or
+  print, or a key to read, then some task moves bytes in the next tick. The exception is a tick that
+  a read spends letting go of its locks. That can happen once when the keys run out, and once when
+  the echo switch changes.
 - It isn't proved how long any one call waits. One that needs two busy locks can wait for as long as
   the operator keeps making it retreat.
 
@@ -188,10 +187,9 @@ what each instruction means.
 - `stop`, `resume`, `show` and `set` change only the task that they name. They leave it the registers
   that a stop would, with just the changes that `set` gives. `show` and `set` leave it running if it
   was, and stopped if it was, and end any wait for keys.
-- `run` is just its number of ticks. It's fewer only if no task is left running, or no key is unread
-  and every running task is waiting for keys, or it found that Ctrl-C had been pressed. Then it starts
-  no other tick, and nothing but whole ticks has touched the kernel. Finding that Ctrl-C was pressed
-  is only tested.
+- `run` does whole ticks and nothing else, as many as you asked for. It ends sooner just when no task
+  is left running, or no key is unread and every running task is waiting for keys, or it has noticed
+  Ctrl-C. Noticing Ctrl-C is only tested.
 - `type` adds its bytes to the end of the unread keys, and changes nothing else.
 - `echo on` and `echo off` set the switch, and change nothing else in the kernel.
 - `locks`, `keys`, `paper` and `dump` change nothing in the kernel.

@@ -1,10 +1,7 @@
 # Notes
 
 ## Open questions about the spec
-- What should a read do if the echo switch changes while it's in the kernel? The ticket doesn't say.
-  It can't echo without `tty`, and waiting for `tty` while it holds later locks could deadlock
-  (rule 6). So for now it retreats in its next turn, and makes its call afresh. After `echo on`,
-  that can let another reader have the rest of its line.
+None.
 
 ## Rules that must always hold
 1. A stopped task never holds a kernel lock.
@@ -62,8 +59,9 @@
 - `echo on` and `echo off` set one switch, which starts off. They take no tick, and say nothing. A
   key is echoed if the switch is on in the turn that stores it, however it stood when it was typed.
 - A read that's working or queuing when the switch changes keeps its locks until its next turn. Then
-  it retreats by itself, and makes its call afresh in that same turn, unless there's no key. If the
-  switch has been put back by then, it just goes on.
+  it retreats by itself, and makes its call afresh in that same turn, unless there's no key. That
+  can let another reader have the rest of its line. If the switch has been put back by then, it just
+  goes on.
 - A read that echoes reports only what it `got`, and has no `typed` line.
 - `measure` sets `cnt` to `dst` minus `src`, or to 0 if `dst` is lower.
 - No word is reserved: `type`, `keys`, `read`, `measure`, `keyboard`, `echo`, `on` and `off` can name

@@ -180,6 +180,7 @@ test "a CR ends a line in a mistake's line number, and inside a string" with sce
       "line 9: there's no task named 'nobody'",
     ),
     ("text m 0x1000 \"A\rB\"\ndump m 3\n", "line 1: the string has no closing quote"),
+    ("; José\rtask a\r\nend\n; Zoë\r\rstop b\n", "line 6: there's no task named 'b'"),
   )
   with_script(source, () => {
     expect run_command("in") == CommandResult { exit_code: 1, stderr: "cleanstop: {message}\n" }
@@ -1176,4 +1177,209 @@ test "an echo without on or off is a mistake" with scenarios {
     expect run_command("in")
       == CommandResult { exit_code: 1, stderr: "cleanstop: line 2: expected echo on or echo off\n" }
   })
+}
+
+test "the console goes on from a script of many short commands" with scenarios {
+  source = """
+    text m 0x1000 "TICK\\n"
+    task a
+      set src=m cnt=#m
+      print
+      jump 0
+    end
+
+    """
+  with_script(source + "run 1\nshow a\n".repeat(4), () => {
+    expect run_command("in --console", input: "locks\nrun 3\npaper\n") == CommandResult {
+      stdout: """
+        * run 1
+        * show a
+             1  a  has pc=1 src=0x1000 dst=0x0000 cnt=5 acc=0
+             1  a  resumes at pc=1
+        * run 1
+             2  a  calls print src=0x1000 cnt=5
+             2  a  locks tty, bank 1
+        * show a
+             2  a  RETREATS from print after 1 of 5 bytes
+                     typed "T"
+                     unlocks tty, bank 1
+                     pc 2 -> 1, src 0x1000 -> 0x1001, cnt 5 -> 4
+             2  a  has pc=1 src=0x1001 dst=0x0000 cnt=4 acc=0
+             2  a  resumes at pc=1
+        * run 1
+             3  a  calls print src=0x1001 cnt=4
+             3  a  locks tty, bank 1
+        * show a
+             3  a  RETREATS from print after 1 of 4 bytes
+                     typed "I"
+                     unlocks tty, bank 1
+                     pc 2 -> 1, src 0x1001 -> 0x1002, cnt 4 -> 3
+             3  a  has pc=1 src=0x1002 dst=0x0000 cnt=3 acc=0
+             3  a  resumes at pc=1
+        * run 1
+             4  a  calls print src=0x1002 cnt=3
+             4  a  locks tty, bank 1
+        * show a
+             4  a  RETREATS from print after 1 of 3 bytes
+                     typed "C"
+                     unlocks tty, bank 1
+                     pc 2 -> 1, src 0x1002 -> 0x1003, cnt 3 -> 2
+             4  a  has pc=1 src=0x1003 dst=0x0000 cnt=2 acc=0
+             4  a  resumes at pc=1
+        * locks
+             4  every lock is free
+        * run 3
+             5  a  calls print src=0x1003 cnt=2
+             5  a  locks tty, bank 1
+             6  a  returns from print
+                     typed "K\\n"
+                     unlocks tty, bank 1
+        * paper
+                | TICK
+
+        """,
+    }
+  })
+}
+
+test "a script may have any UTF-8, and an escape gives any byte" with scenarios {
+  expect_transcript(
+    """
+      ; José wrote this
+      text m 0x1000 "José \\"\\xe9\\"\\n"
+      task a
+        set src=m cnt=#m
+        print
+      end
+      run
+      paper
+      dump m #m
+
+      """,
+    """
+      * run
+           2  a  calls print src=0x1000 cnt=10
+           2  a  locks tty, bank 1
+          11  a  returns from print
+                   typed "Jos\\xc3\\xa9 \\"\\xe9\\"\\n"
+                   unlocks tty, bank 1
+          12  a  halts at pc=2
+          12  no task is running
+      * paper
+              | Jos\\xc3\\xa9 \\"\\xe9\\"
+      * dump m #m
+              0x1000  4a 6f 73 c3 a9 20 22 e9 22 0a                    Jos.. ".".
+
+      """,
+  )
+}
+
+test "turning echo on can let another reader have the rest of a line" with scenarios {
+  expect_transcript(
+    """
+      task a
+        set acc=1
+        set dst=0x1000 cnt=20
+        read
+      end
+      task b
+        set dst=0x2000 cnt=20
+        read
+      end
+      type "SECRET\\n"
+      run 4
+      echo on
+      run
+      paper
+
+      """,
+    """
+      * type "SECRET\\n"
+      * run 4
+           2  b  calls read dst=0x2000 cnt=20
+           2  b  locks keyboard, bank 2
+           3  a  calls read dst=0x1000 cnt=20
+           3  a  waits for keyboard, which b holds
+      * echo on
+      * run
+           5  a  RETREATS from read after 0 of 20 bytes
+                   pc 3 -> 2
+           5  a  calls read dst=0x1000 cnt=20
+           5  a  waits for keyboard, which b holds
+           5  b  RETREATS from read after 3 of 20 bytes
+                   got "SEC"
+                   unlocks keyboard, bank 2
+                   pc 2 -> 1, dst 0x2000 -> 0x2003, cnt 20 -> 17
+           5  b  calls read dst=0x2003 cnt=17
+           5  b  waits for tty, which a holds
+           6  a  locks tty, keyboard, bank 1
+           9  a  returns from read
+                   got "RET\\n"
+                   unlocks tty, keyboard, bank 1
+           9  b  RETREATS from read after 0 of 17 bytes
+                   pc 2 -> 1
+           9  b  waits for keys at pc=1 src=0x0000 dst=0x2003 cnt=17 acc=0
+          10  a  halts at pc=3
+          10  every running task is waiting for keys
+      * paper
+              | RET
+
+      """,
+  )
+}
+
+test "a reader keeps its line as echo is turned off, if it gets the keyboard back first"
+    with scenarios {
+  expect_transcript(
+    """
+      task a
+        set acc=1
+        set dst=0x1000 cnt=20
+        read
+      end
+      task b
+        set dst=0x2000 cnt=20
+        read
+      end
+      echo on
+      type "SECRET\\n"
+      run 4
+      echo off
+      run
+      paper
+
+      """,
+    """
+      * echo on
+      * type "SECRET\\n"
+      * run 4
+           2  b  calls read dst=0x2000 cnt=20
+           2  b  locks tty, keyboard, bank 2
+           3  a  calls read dst=0x1000 cnt=20
+           3  a  waits for tty, which b holds
+      * echo off
+      * run
+           5  a  RETREATS from read after 0 of 20 bytes
+                   pc 3 -> 2
+           5  a  calls read dst=0x1000 cnt=20
+           5  a  waits for keyboard, which b holds
+           5  b  RETREATS from read after 3 of 20 bytes
+                   got "SEC"
+                   unlocks tty, keyboard, bank 2
+                   pc 2 -> 1, dst 0x2000 -> 0x2003, cnt 20 -> 17
+           5  b  calls read dst=0x2003 cnt=17
+           5  b  locks keyboard, bank 2
+           8  b  returns from read
+                   got "RET\\n"
+                   unlocks keyboard, bank 2
+           9  a  RETREATS from read after 0 of 20 bytes
+                   pc 3 -> 2
+           9  a  waits for keys at pc=2 src=0x0000 dst=0x1000 cnt=20 acc=1
+           9  b  halts at pc=2
+           9  every running task is waiting for keys
+      * paper
+              | SEC
+
+      """,
+  )
 }

@@ -1,16 +1,9 @@
 #!/usr/bin/env python3
 # Presses Ctrl-C at the built program, $PROGRAM, on a real terminal. It starts in an empty folder.
-import os
-import pty
 import re
-import select
-import signal
-import subprocess
-import termios
 import time
 
-PROGRAM = os.environ["PROGRAM"]
-CTRL_C, CTRL_D = "\x03", "\x04"
+from terminals import CTRL_C, CTRL_D, Console, transcript
 
 TYPISTS = """text m 0x1000 "TICK\\n"
 task ann
@@ -26,54 +19,11 @@ top: set src=m dst=0x1001 cnt=100
 end
 """
 
-
-class Console:
-    def __init__(self, script):
-        with open("typed.ops", "w") as file:
-            file.write(script)
-        self.pid, self.terminal = pty.fork()
-        if self.pid == 0:
-            os.execv(PROGRAM, [PROGRAM, "typed.ops", "--console"])
-
-    def __enter__(self):
-        return self
-
-    def __exit__(self, failure, *_):
-        if failure:
-            os.kill(self.pid, signal.SIGKILL)
-        else:
-            self.type(CTRL_D)
-        assert os.waitpid(self.pid, 0)[1] == 0 or failure
-        os.close(self.terminal)
-
-    def type(self, keys):
-        os.write(self.terminal, keys.encode())
-
-    def read_until(self, ending):
-        shown, deadline = "", time.monotonic() + 10
-        while not re.search(ending, shown):
-            assert time.monotonic() < deadline, f"expected {ending!r} after {shown[-500:]!r}"
-            if select.select([self.terminal], [], [], 0.1)[0]:
-                shown += os.read(self.terminal, 65536).decode().replace("\r", "")
-        return shown
-
-    # Returns all that's shown before the next prompt.
-    def reply(self, keys=""):
-        self.type(keys)
-        return self.read_until(r"(^|\n)\* \Z")[:-2]
-
-
-def transcript(script):
-    with open("piped.ops", "w") as file:
-        file.write(script)
-    return subprocess.check_output([PROGRAM, "piped.ops"], text=True)
-
-
 # The transcript up to the break is whole, though the terminal has fallen behind, and the machine is
 # as a counted run leaves it.
 with Console(TYPISTS) as console:
     console.reply()
-    modes = termios.tcgetattr(console.terminal)
+    modes = console.modes()
     console.type("run\n")
     shown = console.read_until("calls print")
     time.sleep(0.3)
@@ -82,7 +32,7 @@ with Console(TYPISTS) as console:
     shown += console.reply()
     ending = re.search(r"\n *(\d+)  run is interrupted\n\Z", shown)
     assert ending, shown[-500:]
-    assert termios.tcgetattr(console.terminal) == modes
+    assert console.modes() == modes
 
     # The terminal echoes the key wherever it has got to.
     counted = TYPISTS + f"run {ending[1]}\n"

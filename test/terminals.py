@@ -9,13 +9,15 @@ import termios
 import time
 
 PROGRAM = os.environ["PROGRAM"]
-CTRL_C, CTRL_D = "\x03", "\x04"
+CTRL_C, CTRL_D, BACKSPACE = "\x03", "\x04", "\x7f"
 
 
 class Terminal:
     def __init__(self, *command):
         self.pid, self.terminal = pty.fork()
         if self.pid == 0:
+            for ignored_by_some_runners in [signal.SIGTSTP, signal.SIGTTIN, signal.SIGTTOU]:
+                signal.signal(ignored_by_some_runners, signal.SIG_DFL)
             os.execvp(command[0], command)
 
     def __enter__(self):
@@ -57,6 +59,78 @@ class Terminal:
 class Console(Terminal):
     def __init__(self, script):
         super().__init__(PROGRAM, save("typed.ops", script), "--console")
+
+
+# The program is a job of this shell. Bash has modes of its own while it reads a line, and puts its
+# usual ones back when a job stops. Dash does neither.
+class Shell(Terminal):
+    def __init__(self, name):
+        options = ["--norc", "+o", "history"] if name == "bash" else []
+        path = os.environ["PATH"]
+        settings = [f"PATH={path}", f"PROGRAM={PROGRAM}", "PS1=$ ", "TERM=dumb"]
+        super().__init__("env", "-i", *settings, name, *options, "-i")
+        self.job, self.shown = None, ""
+        self.read_until(r"\$ \Z")
+
+    def __exit__(self, failure, *_):
+        if failure and self.job_state() != "gone":
+            os.kill(self.job, signal.SIGKILL)
+        super().__exit__(failure)
+
+    def read(self, wait=0.1):
+        text = super().read(wait)
+        self.shown += text
+        return text
+
+    # Meanwhile the terminal reads more slowly than the program can write.
+    def wait_until(self, is_ready):
+        deadline = time.monotonic() + 10
+        while not is_ready():
+            assert time.monotonic() < deadline, f"still waiting after {self.shown[-500:]!r}"
+            time.sleep(0.002)
+            self.read(0)
+
+    def has_terminal(self):
+        return os.tcgetpgrp(self.terminal) == self.pid
+
+    def job_state(self):
+        command = ["ps", "-o", "state=", "-p", str(self.job)]
+        state = subprocess.run(command, capture_output=True, text=True).stdout[:1]
+        return {"T": "stopped", "Z": "gone", "": "gone"}.get(state, "running")
+
+    # Returns once the shell has obeyed the command.
+    def obey(self, command):
+        self.type(f"{command}; : > obeyed\n")
+        self.wait_until(lambda: os.path.exists("obeyed"))
+        os.remove("obeyed")
+
+    def start(self, script, in_background=False):
+        command = f'"$PROGRAM" {save("typed.ops", script)} --console'
+        if in_background:
+            self.obey(f"{command} & echo $! > job")
+            with open("job") as file:
+                self.job = int(file.read())
+            self.wait_for_stop()
+        else:
+            self.type(f"{command}\n")
+            self.wait_until(lambda: not self.has_terminal())
+            self.job = os.tcgetpgrp(self.terminal)
+
+    # Bash doesn't wake a job for fg unless it has heard that the job stopped.
+    def wait_for_stop(self):
+        self.wait_until(lambda: self.job_state() == "stopped" and self.has_terminal())
+        self.obey("jobs")
+
+    def fg(self):
+        self.type("fg\n")
+        self.wait_until(lambda: not self.has_terminal())
+
+    def leave(self):
+        self.type(CTRL_D)
+        self.wait_until(self.has_terminal)
+        self.obey("echo $? > code")
+        with open("code") as file:
+            assert file.read() == "0\n"
 
 
 def save(name, script):

@@ -9,7 +9,7 @@ import termios
 import time
 
 PROGRAM = os.environ["PROGRAM"]
-CTRL_C, CTRL_D, BACKSPACE = "\x03", "\x04", "\x7f"
+CTRL_C, CTRL_D, CTRL_Z, BACKSPACE = "\x03", "\x04", "\x1a", "\x7f"
 
 
 class Terminal:
@@ -73,7 +73,7 @@ class Shell(Terminal):
         self.read_until(r"\$ \Z")
 
     def __exit__(self, failure, *_):
-        if failure and self.job_state() != "gone":
+        if failure and os.path.exists(f"/proc/{self.job}"):
             os.kill(self.job, signal.SIGKILL)
         super().__exit__(failure)
 
@@ -93,10 +93,9 @@ class Shell(Terminal):
     def has_terminal(self):
         return os.tcgetpgrp(self.terminal) == self.pid
 
-    def job_state(self):
-        command = ["ps", "-o", "state=", "-p", str(self.job)]
-        state = subprocess.run(command, capture_output=True, text=True).stdout[:1]
-        return {"T": "stopped", "Z": "gone", "": "gone"}.get(state, "running")
+    def is_job_stopped(self):
+        with open(f"/proc/{self.job}/stat") as file:
+            return file.read().rpartition(") ")[2].startswith("T")
 
     # Returns once the shell has obeyed the command.
     def obey(self, command):
@@ -118,8 +117,20 @@ class Shell(Terminal):
 
     # Bash doesn't wake a job for fg unless it has heard that the job stopped.
     def wait_for_stop(self):
-        self.wait_until(lambda: self.job_state() == "stopped" and self.has_terminal())
+        self.wait_until(lambda: self.is_job_stopped() and self.has_terminal())
         self.obey("jobs")
+
+    # Enters a command at the console, and returns once the program has taken it.
+    def begin(self, command):
+        self.shown = ""
+        self.type(f"{command}\n")
+        with open(os.open(f"/proc/{self.job}/fd/0", os.O_RDONLY | os.O_NOCTTY)) as keys:
+            self.wait_until(lambda: "\n" in self.shown and not select.select([keys], [], [], 0)[0])
+        time.sleep(0.05)
+
+    def suspend(self):
+        self.type(CTRL_Z)
+        self.wait_for_stop()
 
     def fg(self):
         self.type("fg\n")
@@ -131,6 +142,15 @@ class Shell(Terminal):
         self.obey("echo $? > code")
         with open("code") as file:
             assert file.read() == "0\n"
+
+    # Returns the modes that the shell now gives a program in the foreground.
+    def usual_modes(self):
+        self.type("cat\n")
+        self.wait_until(lambda: not self.has_terminal())
+        modes = self.modes()
+        self.type(CTRL_D)
+        self.wait_until(self.has_terminal)
+        return modes
 
 
 def save(name, script):

@@ -3,7 +3,7 @@
 import re
 import time
 
-from terminals import CTRL_C, CTRL_D, Console, transcript
+from terminals import CTRL_C, CTRL_D, TICK, Console, transcript
 
 TYPISTS = """text m 0x1000 "TICK\\n"
 task ann
@@ -71,3 +71,16 @@ with Console("task a\njump 0\nend\n") as console:
     assert console.reply(CTRL_C) == "^C\n"
     assert console.reply("run 1000000\n") == "run 1000000\n"
     assert console.reply("locks\n") == "locks\n1000000  every lock is free\n"
+
+# One press in a script of many short commands loses nothing.
+script = TICK + "run 1\nshow a\n" * 500
+expected = transcript(script)
+for press_at in range(1, 50_000, 500):
+    with Console(script) as console:
+        shown = console.read_at_least(press_at)
+        console.type(CTRL_C)
+        shown += console.read_at_least(50_000 - len(shown))
+        if "^C" not in shown:
+            time.sleep(0.1)  # The press has to land before the prompt.
+        shown += console.read_until(r"\b500  a  resumes at pc=\d\n\* \Z")
+        assert shown.replace("^C", "") == expected + "* ", press_at

@@ -11,6 +11,14 @@ import time
 PROGRAM = os.environ["PROGRAM"]
 CTRL_C, CTRL_D, CTRL_Z, BACKSPACE = "\x03", "\x04", "\x1a", "\x7f"
 
+TICK = """text m 0x1000 "TICK\\n"
+task a
+  set src=m cnt=#m
+  print
+  jump 0
+end
+"""
+
 
 class Terminal:
     def __init__(self, *command):
@@ -42,12 +50,18 @@ class Terminal:
             return ""
         return os.read(self.terminal, 65536).decode().replace("\r", "")
 
-    def read_until(self, ending):
+    def read_while(self, wants_more):
         shown, deadline = "", time.monotonic() + 10
-        while not re.search(ending, shown):
-            assert time.monotonic() < deadline, f"expected {ending!r} after {shown[-500:]!r}"
+        while wants_more(shown):
+            assert time.monotonic() < deadline, f"expected more after {shown[-500:]!r}"
             shown += self.read()
         return shown
+
+    def read_until(self, ending):
+        return self.read_while(lambda shown: not re.search(ending, shown))
+
+    def read_at_least(self, size):
+        return self.read_while(lambda shown: len(shown) < size)
 
     # Returns all that's shown before the console's next prompt.
     def reply(self, keys=""):

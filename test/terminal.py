@@ -1,5 +1,6 @@
 #!/usr/bin/env python3
 # Presses Ctrl-C at the built program, $PROGRAM, on a real terminal. It starts in an empty folder.
+import random
 import re
 import time
 
@@ -84,3 +85,27 @@ for press_at in range(1, 50_000, 500):
             time.sleep(0.1)  # The press has to land before the prompt.
         shown += console.read_until(r"\b500  a  resumes at pc=\d\n\* \Z")
         assert shown.replace("^C", "") == expected + "* ", press_at
+
+# However often it's pressed, and whether the commands are in the script or typed ahead, all are
+# obeyed and all of the transcript is shown. The dumps are more than a terminal holds, so they give
+# time to type ahead, and to stop pressing before the prompt. No run is long enough to be ended.
+COMMANDS = ["run 1", "run 9", "show a", "stop a", "resume a", "locks", "keys", "paper", "dump m 40"]
+for seed in range(20):
+    draw = random.Random(seed)
+    commands = [f"{command}\n" for command in draw.choices(COMMANDS + ['type "x"'], k=300)]
+    in_script = draw.choice([0, 150, 300])
+    script = TICK + "dump 16 32752\n" + "".join(commands[:in_script])
+    typed = "".join(commands[in_script:]) + "dump 0 32768\n"
+    replies = transcript(script + typed).removeprefix(transcript(script))
+    expected = transcript(script) + re.sub(r"(?m)^\* .*\n", "* ", replies) + "* "
+    with Console(script, stty="-echo") as console:
+        shown = console.read_at_least(1)
+        console.type(typed)
+        deadline = time.monotonic() + 10
+        while "0x0000  " not in shown:
+            assert time.monotonic() < deadline, f"seed {seed} lost what was typed ahead"
+            console.type(CTRL_C)
+            shown += console.read(0)
+        time.sleep(0.1)
+        shown += console.read_until(r"(?s)0x7ff0 .*\* \Z")
+        assert shown.startswith(expected), f"seed {seed} lost transcript"

@@ -71,8 +71,9 @@ class Terminal:
 
 # The program has this terminal to itself.
 class Console(Terminal):
-    def __init__(self, script):
-        super().__init__(PROGRAM, save("typed.ops", script), "--console")
+    def __init__(self, script, stty="echo"):
+        command = f'stty {stty}; exec "$PROGRAM" {save("typed.ops", script)} --console'
+        super().__init__("sh", "-c", command)
 
 
 # The program is a job of this shell. Bash has modes of its own while it reads a line, and puts its

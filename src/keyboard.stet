@@ -1,29 +1,21 @@
 // The operator's keyboard, where Ctrl-C breaks into a run or drops a half-typed line.
-import exec
 import io
-import net
 import sockets { SignalQueue }
 import tasks
 import ./lines { LineReader }
-import ./modes
+import ./modes { Modes, without_flush }
 import ./session { BreakKey }
 
-pub type Keyboard {
-  signals: read SignalQueue,
-  terminal: net.ConnId?,  // Ctrl-C still works if this couldn't be opened.
-}
+pub type Keyboard { signals: read SignalQueue }
 
-// While `work` runs, Ctrl-C doesn't end the program.
+// While `work` runs, Ctrl-C doesn't end the program, and throws nothing away except at the prompt.
 pub fn with_keyboard<E>(work: fn(Keyboard) -> u8 fails E) -> u8 {
-  terminal = if Exec.standard_stream(:input) is :ok(opened) { opened } else { none }
-  sockets.receive_signals([:int, :cont], signals => work(Keyboard { signals, terminal }))
+  sockets.receive_signals([:int, :cont], signals => without_flush(() => work(Keyboard { signals })))
 }
 
 pub Keyboard is BreakKey {
   fn look(self) -> BreakKey.look {
-    if not @take_presses() { return :untouched }
-    found = if @terminal is some(terminal) { modes.current(terminal) } else { none }
-    :pressed(is_echoed: found is some(usual) and usual.has(:echo))
+    if @take_presses() { :pressed(is_echoed: Modes.is_echoing()) } else { :untouched }
   }
 }
 
@@ -39,38 +31,30 @@ fn Keyboard.take_presses(self) -> Bool {
   was_pressed
 }
 
-pub unique type KeptOutput { terminal: net.ConnId, has_set_noflsh: Bool }
-  cleanup stop_keeping(terminal, has_set_noflsh)
-
-// At Ctrl-C, a terminal throws away what it has yet to show, which would tear a hole in the
-// transcript. This stops it, but also keeps a half-typed line, so it mustn't last into the prompt.
-pub fn Keyboard.keep_output(self) -> KeptOutput? {
-  terminal = try @terminal
-  modes.wait_for_foreground(terminal)
-  KeptOutput { terminal, has_set_noflsh: modes.set_noflsh(terminal, true) }
-}
-
-fn stop_keeping(terminal: net.ConnId, has_set_noflsh: Bool) {
-  modes.wait_for_foreground(terminal)
-  if has_set_noflsh { _ = modes.set_noflsh(terminal, false) }
-}
-
 pub type Typed = line(List<u8>) | dropped | end_of_input
 
-pub fn Keyboard.read_line(self, edit input: LineReader) -> Typed {
-  line = tasks.cancel_when(
-    () => input.read_line(),
-    () => @wait_for_press(),
-  ) catch io.Error { reason: :canceled, .. } {
-    return :dropped
-  }
+pub fn Keyboard.read_line<E>(self, edit input: LineReader, prompt: fn() fails E) -> Typed {
+  // A line that was typed ahead follows straight on, as a script's next command does.
+  is_typed_ahead = Modes.has_input()
+  if not is_typed_ahead { Modes.allow_flush() }
+  prompt()
+  typed = tasks.cancel_when(() => next_typed(edit input), () => @wait_for_press(is_typed_ahead))
+  Modes.forbid_flush()
+  typed
+}
 
+fn next_typed(edit input: LineReader) -> Typed {
+  line = input.read_line() catch io.Error { reason: :canceled, .. } { return :dropped }
   if line is some(bytes) { :line(bytes) } else { :end_of_input }
 }
 
-// After `bg` this stops the job at once. Otherwise the shell's next key would, even one of `fg`.
-fn Keyboard.wait_for_press(self) {
-  while @signals.next() is some(:cont) {
-    if @terminal is some(terminal) { modes.wait_for_foreground(terminal) }
+fn Keyboard.wait_for_press(self, is_typed_ahead: Bool) {
+  if is_typed_ahead {
+    // A whole line is read at once, which cancels this. Half of one leaves the console waiting.
+    if tasks.sleep(10ms) is not :woke { return }
+    Modes.allow_flush()
   }
+
+  // After `bg`, stop at once. Otherwise the shell's next key would stop the job, even one of `fg`.
+  while @signals.next() is some(:cont) { Modes.wait_for_foreground() }
 }

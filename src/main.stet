@@ -8,6 +8,7 @@ import ./assembler { BadLine, Setup }
 import ./commands { Command }
 import ./keyboard { Keyboard, with_keyboard }
 import ./lines { LineReader }
+import ./modes { Keeper, Modes }
 import ./script { Order, Script }
 import ./session { BreakKey, Session, batch_print_size, terminal_print_size }
 import ./syntax { Mistake }
@@ -34,7 +35,9 @@ fn print(text: Str) {
 fn run(options: Options) -> u8 {
   parsed = script.parse(io.read_text(options.script.path()))
   if options.console and Terminal.is_terminal(:input) and Terminal.is_terminal(:output) {
-    with_keyboard(keyboard => run_session(parsed, options, keyboard))
+    with Modes = Keeper.open() {
+      with_keyboard(keyboard => run_session(parsed, options, keyboard))
+    }
   } else {
     run_session(parsed, options, none)
   }
@@ -71,8 +74,7 @@ fn run_console(edit session: Session, setup: Setup, keyboard: Keyboard?) -> u8 {
 // Returns none once the operator leaves.
 fn prompt(keyboard: Keyboard, edit input: LineReader) -> List<u8>? {
   loop {
-    print("* ")
-    typed = keyboard.read_line(edit input)
+    typed = keyboard.read_line(edit input, () => print("* "))
     if typed is :line(bytes) { return bytes }
     print("\n")
     if typed is :end_of_input { return none }
@@ -82,7 +84,6 @@ fn prompt(keyboard: Keyboard, edit input: LineReader) -> List<u8>? {
 fn obey(edit session: Session, command: Command, keyboard: Keyboard?) {
   keys = keyboard else return session.obey(command, text => print(text))
   keys.forget_presses()  // They were meant for an earlier command.
-  _kept = keys.keep_output()
   with BreakKey = keys { session.obey(command, text => print(text)) }
 }
 

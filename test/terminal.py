@@ -109,3 +109,23 @@ for seed in range(20):
         time.sleep(0.1)
         shown += console.read_until(r"(?s)0x7ff0 .*\* \Z")
         assert shown.startswith(expected), f"seed {seed} lost transcript"
+
+# What's typed ahead but isn't a whole line leaves the prompt as usual. Ctrl-V lets a CR through.
+for ahead in ["keys\nstop" + CTRL_D, "keys\x16\r\n"]:
+    with Console("task a\njump 0\nend\n") as console:
+        console.reply()
+        modes = console.modes()
+        console.type("run\n" + ahead)
+        time.sleep(0.2)
+        console.type(CTRL_C)
+        console.read_until(r'keys ""\n\* \Z')
+        time.sleep(0.2)
+        assert console.modes() == modes
+        assert console.reply(CTRL_C) == "^C\n"
+        assert re.fullmatch(r"locks\n *\d+  every lock is free\n", console.reply("locks\n"))
+
+# A Ctrl-D that's typed ahead leaves.
+with Console("task a\njump 0\nend\nrun\n") as console:
+    console.read_until(r"\* run\n")
+    console.type(CTRL_D + CTRL_C)
+    console.read_until(r"run is interrupted\n\* \n")

@@ -3,11 +3,13 @@
 # empty folder.
 import os
 import random
+import re
 import shutil
 import sys
 import termios
+import time
 
-from terminals import BACKSPACE, CTRL_C, Shell, save, transcript
+from terminals import BACKSPACE, CTRL_C, TICK, Shell, save, transcript
 
 if not (shutil.which("bash") and shutil.which("dash") and os.path.exists("/proc/self/stat")):
     save(os.environ["SKIP_FILE"], "it needs bash, dash and /proc")
@@ -76,3 +78,33 @@ for seed in range(24):
 
         shell.leave()
         assert shell.usual_modes() == usual
+
+
+# Types ahead and breaks into the run, once the terminal has fallen behind. The shell's own words are
+# mixed in with the transcript, so this asks that all of the transcript is there, in order.
+def break_in(shell, script):
+    # The program is given time to see that it's in the foreground, even on a busy machine.
+    deadline = time.monotonic() + 2
+    time.sleep(0.05)
+    while not shell.modes()[3] & termios.NOFLSH and time.monotonic() < deadline:
+        time.sleep(0.01)
+
+    shell.type("locks\n" + CTRL_C)
+    time.sleep(0.05)
+    ending = re.search(r"(\d+)  run is interrupted\n", shell.read_until(r"run is interrupted\n"))
+    counted = transcript(f"{script}run {ending[1]}\nlocks\n").partition("\n")[2]
+    ticks, reply = counted.split("* locks\n")
+    before = iter(shell.shown.rpartition(ending[0])[0])
+    assert all(letter in before for letter in ticks), "the transcript has a hole"
+    shell.wait_until(lambda: shell.shown.endswith(f"{ending[0]}* {reply}* "))
+
+
+# After Ctrl-Z and fg, Ctrl-C loses no tick, and nothing that was typed ahead.
+with Shell("bash") as shell:
+    shell.start(TICK)
+    shell.wait_until(lambda: shell.shown.endswith("* "))
+    shell.begin("run")
+    shell.suspend()
+    shell.fg()
+    break_in(shell, TICK)
+    shell.leave()

@@ -15,6 +15,7 @@ if not (shutil.which("bash") and shutil.which("dash") and os.path.exists("/proc/
     save(os.environ["SKIP_FILE"], "it needs bash, dash and /proc")
     sys.exit()
 
+SILENT = "task a\njump 0\nend\n"
 HELLO = """text greeting 0x1000 "HELLO, WORLD\\n"
 task alice
   set src=greeting cnt=#greeting
@@ -51,7 +52,7 @@ for seed in range(24):
     with Shell(["bash", "dash"][seed % 2]) as shell:
         shell.obey("stty " + draw.choice(["-noflsh", "-noflsh", "noflsh", "-echoctl", "tostop"]))
         usual = shell.usual_modes()
-        shell.start("task a\njump 0\nend\nkeys\n", in_background=draw.random() < 0.5)
+        shell.start(SILENT + "keys\n", in_background=draw.random() < 0.5)
         if shell.has_terminal():
             change_erase_key(shell, usual, draw)
             shell.fg()
@@ -80,15 +81,18 @@ for seed in range(24):
         assert shell.usual_modes() == usual
 
 
-# Types ahead and breaks into the run, once the terminal has fallen behind. The shell's own words are
-# mixed in with the transcript, so this asks that all of the transcript is there, in order.
-def break_in(shell, script):
+def wait_for_noflsh(shell):
     # The program is given time to see that it's in the foreground, even on a busy machine.
     deadline = time.monotonic() + 2
     time.sleep(0.05)
     while not shell.modes()[3] & termios.NOFLSH and time.monotonic() < deadline:
         time.sleep(0.01)
 
+
+# Types ahead and breaks into the run, once the terminal has fallen behind. The shell's own words
+# are mixed in with the transcript, so this asks that all of the transcript is there, in order.
+def break_in(shell, script):
+    wait_for_noflsh(shell)
     shell.type("locks\n" + CTRL_C)
     time.sleep(0.05)
     ending = re.search(r"(\d+)  run is interrupted\n", shell.read_until(r"run is interrupted\n"))
@@ -108,3 +112,29 @@ with Shell("bash") as shell:
     shell.fg()
     break_in(shell, TICK)
     shell.leave()
+
+# So too for any run, loud or silent, typed or in the script, however it has been moved.
+for seed in range(24):
+    print("breaks, seed", seed)
+    draw = random.Random(seed)
+    script = draw.choice([TICK, TICK, SILENT])
+    with Shell(draw.choice(["bash", "bash", "dash"])) as shell:
+        is_in_script = draw.random() < 0.5
+        shell.start(script + "run\n" * is_in_script, in_background=draw.random() < 0.3)
+        if shell.has_terminal():
+            shell.fg()
+        shell.wait_until(lambda: "* " in shell.shown)
+        if not is_in_script:
+            shell.begin("run")
+
+        for _ in range(draw.randint(1, 3)):
+            wait_for_noflsh(shell)  # Ctrl-Z would flush the terminal too.
+            shell.suspend()
+            if draw.random() < 0.5:
+                shell.obey("stty -noflsh")
+            if draw.random() < 0.5:
+                shell.obey("bg")  # A job that's running gets no signal at fg.
+            shell.fg()
+
+        break_in(shell, script)
+        shell.leave()

@@ -23,6 +23,7 @@ pub fn Keyboard.forget_presses(self) { _ = @take_presses() }
 
 // Empties the queue, and returns whether Ctrl-C was in it.
 fn Keyboard.take_presses(self) -> Bool {
+  _ = tasks.yield_now()  // A busy session has to give the watch on the modes a turn.
   var was_pressed = false
   while @signals.next(wait: 0s) is some(signal) {
     if signal is :int { was_pressed = true }

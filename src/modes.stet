@@ -5,18 +5,22 @@
 // them while this program isn't, so it never saves them to put back later.
 import exec { TerminalModes }
 import net
+import tasks
 import unix { Process }
 
 pub shared port Modes = Keeper {
   forbid_flush,
   allow_flush,
+  forbids_flush,
+  renew,
   has_input,
   is_echoing,
   wait_for_foreground,
 }
 
 pub type Keeper {
-  terminal: net.ConnId?,         // Ctrl-C still works if this couldn't be opened.
+  terminal: net.ConnId?,  // Ctrl-C still works if this couldn't be opened.
+  is_flush_forbidden: Bool = false,
   has_set_noflsh: Bool = false,  // If the operator set it, it's left on.
 }
 
@@ -32,16 +36,38 @@ unique type FlushBan {} cleanup Modes.allow_flush()
 pub fn without_flush<E>(work: fn() -> u8 fails E) -> u8 {
   Modes.forbid_flush()
   _ban = FlushBan {}
-  work()
+  tasks.cancel_when(work, watch)
+}
+
+const flush_forbidden = tasks.Notify.new()
+const watch_interval = 5ms  // This is much less than a person takes to go from one key to another.
+
+// A shell may take noflsh off when the job stops. No signal says that it's time to put it back,
+// since bash sends none for `fg` if the job is already running. This can look only while the
+// session waits or yields.
+fn watch() {
+  while flush_forbidden.wait_until(() => Modes.forbids_flush())
+      and tasks.sleep(watch_interval) is :woke {
+    Modes.renew()
+  }
 }
 
 pub fn Keeper.forbid_flush(edit self) {
   @wait_for_foreground()
-  if @set_noflsh(true) { @has_set_noflsh = true }
+  @is_flush_forbidden = true
+  @renew()
+  flush_forbidden.wake_all()
+}
+
+pub fn Keeper.forbids_flush(self) -> Bool { @is_flush_forbidden }
+
+pub fn Keeper.renew(edit self) {
+  if @is_flush_forbidden and @set_noflsh(true) { @has_set_noflsh = true }
 }
 
 pub fn Keeper.allow_flush(edit self) {
   @wait_for_foreground()
+  @is_flush_forbidden = false
   if @has_set_noflsh { _ = @set_noflsh(false) }
   @has_set_noflsh = false
 }

@@ -129,3 +129,15 @@ with Console("task a\njump 0\nend\nrun\n") as console:
     console.read_until(r"\* run\n")
     console.type(CTRL_D + CTRL_C)
     console.read_until(r"run is interrupted\n\* \n")
+
+# A press while the terminal holds up a dump is followed by one prompt.
+with Console(TICK) as console:
+    console.reply()
+    console.type("dump 0 32768\n")
+    shown = console.read_until("0x0000")
+    console.type(CTRL_C)
+    time.sleep(0.1)
+    shown += console.read_until(r"(?s)0x7ff0 .*\* ")
+    time.sleep(0.1)
+    shown += console.read(0)
+    assert "* " + shown.replace("^C", "") == transcript(TICK + "dump 0 32768") + "* ", shown[-200:]

@@ -81,18 +81,10 @@ for seed in range(24):
         assert shell.usual_modes() == usual
 
 
-def wait_for_noflsh(shell):
-    # The program is given time to see that it's in the foreground, even on a busy machine.
-    deadline = time.monotonic() + 2
-    time.sleep(0.05)
-    while not shell.modes()[3] & termios.NOFLSH and time.monotonic() < deadline:
-        time.sleep(0.01)
-
-
 # Types ahead and breaks into the run, once the terminal has fallen behind. The shell's own words
 # are mixed in with the transcript, so this asks that all of the transcript is there, in order.
 def break_in(shell, script):
-    wait_for_noflsh(shell)
+    shell.wait_for_noflsh()
     shell.type("locks\n" + CTRL_C)
     time.sleep(0.05)
     ending = re.search(r"(\d+)  run is interrupted\n", shell.read_until(r"run is interrupted\n"))
@@ -128,7 +120,7 @@ for seed in range(24):
             shell.begin("run")
 
         for _ in range(draw.randint(1, 3)):
-            wait_for_noflsh(shell)  # Ctrl-Z would flush the terminal too.
+            shell.wait_for_noflsh()  # Ctrl-Z would flush the terminal too.
             shell.suspend()
             if draw.random() < 0.5:
                 shell.obey("stty -noflsh")

@@ -4,7 +4,7 @@ import random
 import re
 import time
 
-from terminals import CTRL_C, CTRL_D, TICK, Console, transcript
+from terminals import CTRL_C, CTRL_D, CTRL_S, TICK, Console, transcript
 
 TYPISTS = """text m 0x1000 "TICK\\n"
 task ann
@@ -85,6 +85,7 @@ for press_at in range(1, 50_000, 500):
             time.sleep(0.1)  # The press has to land before the prompt.
         shown += console.read_until(r"\b500  a  resumes at pc=\d\n\* \Z")
         assert shown.replace("^C", "") == expected + "* ", press_at
+        assert console.reply("echo on\n") == "echo on\n", press_at
 
 # However often it's pressed, and whether the commands are in the script or typed ahead, all are
 # obeyed and all of the transcript is shown. The dumps are more than a terminal holds, so they give
@@ -108,7 +109,8 @@ for seed in range(20):
             shown += console.read(0)
         time.sleep(0.1)
         shown += console.read_until(r"(?s)0x7ff0 .*\* \Z")
-        assert shown.startswith(expected), f"seed {seed} lost transcript"
+        assert shown == expected, f"seed {seed} has the wrong transcript"
+        assert console.reply("echo on\n") == "", f"seed {seed} has an extra prompt"
 
 # What's typed ahead but isn't a whole line leaves the prompt as usual. Ctrl-V lets a CR through.
 for ahead in ["keys\nstop" + CTRL_D, "keys\x16\r\n"]:
@@ -141,3 +143,15 @@ with Console(TICK) as console:
     time.sleep(0.1)
     shown += console.read(0)
     assert "* " + shown.replace("^C", "") == transcript(TICK + "dump 0 32768") + "* ", shown[-200:]
+
+# So too for any command that has a reply. Ctrl-S holds the reply up until the press.
+with Console(TICK, stty="-echo") as console:
+    shown = console.reply()
+    commands = [command for command in COMMANDS if command != "run 1"] + ["set a acc=1"]
+    for command in commands:
+        console.type(f"{CTRL_S}{command}\n")
+        console.wait_for_noflsh()
+        shown += f"* {command}\n" + console.reply(CTRL_C)
+        time.sleep(0.05)
+        assert console.read(0) == "", command
+    assert shown == transcript(TICK + "\n".join(commands)), shown

@@ -9,7 +9,7 @@ import termios
 import time
 
 PROGRAM = os.environ["PROGRAM"]
-CTRL_C, CTRL_D, CTRL_Z, BACKSPACE = "\x03", "\x04", "\x1a", "\x7f"
+CTRL_C, CTRL_D, CTRL_S, CTRL_Z, BACKSPACE = "\x03", "\x04", "\x13", "\x1a", "\x7f"
 
 TICK = """text m 0x1000 "TICK\\n"
 task a
@@ -41,6 +41,13 @@ class Terminal:
 
     def modes(self):
         return termios.tcgetattr(self.terminal)
+
+    # Gives the program time to get to work on a command, even on a busy machine.
+    def wait_for_noflsh(self):
+        deadline = time.monotonic() + 2
+        time.sleep(0.05)
+        while not self.modes()[3] & termios.NOFLSH and time.monotonic() < deadline:
+            time.sleep(0.01)
 
     def type(self, keys):
         os.write(self.terminal, keys.encode())

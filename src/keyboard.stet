@@ -38,6 +38,7 @@ pub fn Keyboard.read_line<E>(self, edit input: LineReader, prompt: fn() fails E)
   // A line that was typed ahead follows straight on, as a script's next command does.
   is_typed_ahead = Modes.has_input()
   if not is_typed_ahead { Modes.allow_flush() }
+  @forget_presses()  // They were meant for the last command.
   prompt()
   typed = tasks.cancel_when(() => next_typed(edit input), () => @wait_for_press(is_typed_ahead))
   Modes.forbid_flush()

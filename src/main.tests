@@ -126,6 +126,14 @@ test "nothing runs if the script has a mistake or can't be read" with scenarios 
   })
 }
 
+test "a script that isn't UTF-8 has a mistake on the line with the byte" with scenarios {
+  with_script("", () => {
+    write_file("in", concat(["task a\nend\n; Jos", [u8(0xe9)], "\nrun\n"]))
+    expect run_command("in")
+      == CommandResult { exit_code: 1, stderr: "cleanstop: line 3: the line isn't UTF-8\n" }
+  })
+}
+
 test "the console goes on from the script, and past a mistake" with scenarios {
   with_script("task a\nset cnt=9\nsleep\nend\nrun 1", () => {
     shown = "* run 1\n* stop a\n     1  a  is stopped at pc=1 src=0x0000 dst=0x0000 cnt=9 acc=0\n"

@@ -1,4 +1,5 @@
 // These tests run the real main on a simulated machine.
+import codec
 import tasks
 import server/scenarios {
   CommandResult, HostProcess, becomes_true, run_command, start_command, write_file,
@@ -269,6 +270,35 @@ test "a script gets the same transcript or mistake, however its lines end" (
   with_script(source, () => {
     write_file("mixed", with_endings(source, endings))
     expect run_command("mixed") == run_command("in")
+  })
+}
+
+table NotUtf8  | hex: Str {
+  latin_1      | "e9"
+  stray_tail   | "80"
+  cut_short    | "e282"
+  overlong     | "c0af"
+  surrogate    | "eda080"
+  past_unicode | "f4908080"
+}
+
+// Each @ stands for the bad bytes. The samples have other mistakes, both before and after them.
+test "the first line that isn't UTF-8 is named, wherever it is and however lines end" (
+  before: List<Sample>,
+  after: List<Sample>,
+  bad: NotUtf8,
+  endings: [Ending; 5],
+) with scenarios {
+  start = "; José\n" + before.flat_map(sample => [sample.text, "\n"]).join("")
+  rest = after.flat_map(sample => ["\n", sample.text]).join("") + each("", "\n@\n")
+  source = with_endings(start + each("@", "; é@é", `type "@"`) + rest, endings)
+  bytes = codec.from_hex(bad.hex) else panic("the table is in hex")
+  with_script("", () => {
+    write_file("in", source.trim_end().bytes.replace("@", bytes))
+    expect run_command("in") == CommandResult {
+      exit_code: 1,
+      stderr: "cleanstop: line {start.count("\n") + 1}: the line isn't UTF-8\n",
+    }
   })
 }
 

@@ -2,10 +2,10 @@
 import io
 
 // Returns the same lines, each ended by LF.
-pub fn with_lf_endings(text: Str) -> Text {
-  claim not result.bytes.has('\r')
+pub fn with_lf_endings(source: [u8]) -> List<u8> {
+  claim not result.has('\r')
 
-  text.replace("\r\n", "\n").replace("\r", "\n")
+  source.replace("\r\n", "\n").replace("\r", "\n")
 }
 
 pub unique type LineReader { input: io.Reader, is_after_cr: Bool = false }

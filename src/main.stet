@@ -33,7 +33,7 @@ fn print(text: Str) {
 }
 
 fn run(options: Options) -> u8 {
-  parsed = script.parse(io.read_text(options.script.path()))
+  parsed = script.parse(io.read(options.script.path()))
   if options.console and Terminal.is_terminal(:input) and Terminal.is_terminal(:output) {
     with Modes = Keeper.open() {
       with_keyboard(keyboard => run_session(parsed, options, keyboard))
@@ -89,7 +89,7 @@ fn obey(edit session: Session, command: Command, keyboard: Keyboard?) {
 
 // Returns none for a line that's blank or only a comment.
 fn read_order(bytes: [u8], setup: Setup) -> Order? {
-  line = syntax.split_line(bytes.utf8() else syntax.refuse("the line isn't UTF-8"))
+  line = syntax.split_line(bytes.utf8() else syntax.refuse(syntax.not_utf8))
   if line.is_blank() { none } else { script.parse_order(line, setup) }
 }
 

@@ -435,7 +435,7 @@ test "a damaged script is refused or runs, and never panics" (position: u8, new_
   var bytes = copy hello.bytes
   index = Int(position) % bytes.size
   if new_byte is some(byte) { bytes[index] = byte } else { bytes.truncate(index) }
-  parsed = script.parse(bytes.utf8_lossy()) catch _ { return }
+  parsed = script.parse(each(copy bytes, bytes.utf8_lossy().into_bytes())) catch _ { return }
   var session = Session.new(parsed.setup)
   for order in parsed.orders {
     session.obey(order.command, _ => {})

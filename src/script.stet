@@ -10,9 +10,9 @@ pub data Script { setup: Setup, orders: List<Order> }
 // A command, with its words for the transcript.
 pub data Order { words: Text, command: Command }
 
-pub fn parse(source: Str) -> Script {
-  text = with_lf_endings(source)
-  lines = numbered_lines(text)
+pub fn parse(source: [u8]) -> Script {
+  bytes = with_lf_endings(source)
+  lines = numbered_lines(decode(bytes))
   var setup = Setup.new(), orders = List<Order>(), at = 0
   while lines.get(at) is some(next) {
     match next.line.words[..] {
@@ -40,6 +40,14 @@ pub fn parse_order(line: Line, setup: Setup) -> Order {
   var words = line.words.join(" ")
   if line.quoted is some(bytes) { words.add(" \"{escaped(bytes)}\"") }
   Order { words, command: commands.parse(line, setup) }
+}
+
+// A line that isn't UTF-8 comes ahead of any other mistake.
+fn decode(bytes: [u8]) -> Str {
+  if bytes.utf8() is some(text) { return text }
+  index = bytes.split('\n').list().find_where(line => line.utf8() is none)
+    else panic("lines of UTF-8 are UTF-8 when they're joined")
+  fail BadLine { number: index + 1, message: syntax.not_utf8 }
 }
 
 // Leaves out lines that are blank or only a comment.

@@ -9,6 +9,7 @@ pub fn refuse(message: Str) -> never { fail Mistake { message } }
 // A line without its comment. It may end with one quoted string.
 pub data Line { words: List<Str>, quoted: List<u8>? }
 
+pub const not_utf8 = "the line isn't UTF-8"
 pub const stray_string = "only a text may have a string, apart from the command type"
 
 pub fn Line.is_blank(self) -> Bool { @words.is_empty() and @quoted is none }

@@ -58,5 +58,8 @@ fn Keyboard.wait_for_press(self, is_typed_ahead: Bool) {
   }
 
   // After `bg`, stop at once. Otherwise the shell's next key would stop the job, even one of `fg`.
-  while @signals.next() is some(:cont) { Modes.wait_for_foreground() }
+  loop {
+    Modes.wait_for_foreground()
+    if @signals.next() is not some(:cont) { return }
+  }
 }

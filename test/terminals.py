@@ -21,6 +21,8 @@ end
 
 
 class Terminal:
+    goodbye = CTRL_D
+
     def __init__(self, *command):
         self.pid, self.terminal = pty.fork()
         if self.pid == 0:
@@ -35,8 +37,10 @@ class Terminal:
         if failure:
             os.kill(self.pid, signal.SIGKILL)
         else:
-            self.type(CTRL_D)
+            self.type(self.goodbye)
+        signal.alarm(10)
         assert os.waitpid(self.pid, 0)[1] == 0 or failure
+        signal.alarm(0)
         os.close(self.terminal)
 
     def modes(self):
@@ -86,6 +90,8 @@ class Console(Terminal):
 # The program is a job of this shell. Bash has modes of its own while it reads a line, and puts its
 # usual ones back when a job stops. Dash does neither.
 class Shell(Terminal):
+    goodbye = "exit\n"  # A Ctrl-D is lost if it comes before bash has set its own modes.
+
     def __init__(self, name):
         options = ["--norc", "+o", "history"] if name == "bash" else []
         path = os.environ["PATH"]
@@ -125,12 +131,15 @@ class Shell(Terminal):
         self.wait_until(lambda: os.path.exists("obeyed"))
         os.remove("obeyed")
 
+    def output_of(self, command):
+        self.obey(f"{command} > output")
+        with open("output") as file:
+            return file.read()
+
     def start(self, script, in_background=False):
         command = f'"$PROGRAM" {save("typed.ops", script)} --console'
         if in_background:
-            self.obey(f"{command} & echo $! > job")
-            with open("job") as file:
-                self.job = int(file.read())
+            self.job = int(self.output_of(f"{command} & echo $!"))
             self.wait_for_stop()
         else:
             self.type(f"{command}\n")
@@ -140,7 +149,8 @@ class Shell(Terminal):
     # Bash doesn't wake a job for fg unless it has heard that the job stopped.
     def wait_for_stop(self):
         self.wait_until(lambda: self.is_job_stopped() and self.has_terminal())
-        self.obey("jobs")
+        while "Stopped" not in self.output_of("jobs"):
+            assert self.is_job_stopped()
 
     # Enters a command at the console, and returns once the program has taken it.
     def begin(self, command):
@@ -156,14 +166,12 @@ class Shell(Terminal):
 
     def fg(self):
         self.type("fg\n")
-        self.wait_until(lambda: not self.has_terminal())
+        self.wait_until(lambda: not self.has_terminal() and not self.is_job_stopped())
 
     def leave(self):
         self.type(CTRL_D)
         self.wait_until(self.has_terminal)
-        self.obey("echo $? > code")
-        with open("code") as file:
-            assert file.read() == "0\n"
+        assert self.output_of("echo $?") == "0\n"
 
     # Returns the modes that the shell now gives a program in the foreground.
     def usual_modes(self):

@@ -1,7 +1,9 @@
 # Notes
 
 ## Open questions about the spec
-None.
+- Is it enough that rule 14 holds for every mode but `noflsh` itself? If I suspend a command and
+  enter `stty noflsh`, the next prompt takes it off again. The program can't tell that from its own
+  `noflsh`, which dash leaves on while a command is suspended. Set at any other time, it's kept.
 
 ## Rules that must always hold
 1. A stopped task never holds a kernel lock.
@@ -26,6 +28,10 @@ None.
     on or off.
 12. Each key that's read while echo is on appears on the paper exactly once, in order, however the
     reader is stopped and resumed. No other key is echoed.
+13. While my script or a command is being obeyed, Ctrl-C loses no transcript and nothing that I typed
+    ahead.
+14. At every prompt, and after I leave, the terminal has the modes that my shell gives any program in
+    the foreground, however I've moved the program between foreground and background.
 
 ## Other rules
 - Tasks take their turns in the script's order. A call traps, locks and starts work in one turn, so
@@ -76,17 +82,23 @@ None.
   followed by `run is interrupted` on a line of its own, and the next command is taken.
 - At the prompt, Ctrl-C drops the half-typed line and gives a fresh prompt. It never cuts a later run
   short, and never changes the exit code.
-- Ctrl-C does nothing during any other command. Until the script has been read, it ends the program,
-  as it does without `--console`, or if input or output isn't a terminal.
-- While a command runs, Ctrl-C doesn't make the terminal throw anything away (`stty noflsh`). So a
-  slow terminal still shows all of the transcript, and keys that were typed ahead are kept. At the
+- Ctrl-C does nothing during any other command, or between two commands of the script. Until the
+  script has been read, it ends the program, as it does without `--console`, or if input or output
+  isn't a terminal.
+- Except at the prompt, Ctrl-C doesn't make the terminal throw anything away (`stty noflsh`). At the
   prompt it does, and that includes any output that the terminal has yet to show.
+- A line that was typed ahead follows straight on from the command before. Its `* ` is shown, but the
+  console doesn't wait there, so that isn't a prompt for rules 13 and 14.
+- After `fg`, the program takes about 5 ms to set `noflsh` again.
+- Started with `&`, a console at a terminal stops before its script, until `fg`. After `bg` it goes on
+  with the script or the command that's under way, and stops when it comes to the prompt.
 - What a print typed appears in the transcript when it returns or retreats. `paper` shows it sooner.
   Likewise for what a read got, which is the keys themselves, whatever has overwritten them since.
 - Memory starts as zeros. Where texts overlap, the later one wins.
 - A task has at most 65,535 instructions, since `pc` has 16 bits.
-- A script is UTF-8, and nothing runs if it has a mistake. At the console, a mistake is reported and
-  the session goes on.
+- Nothing runs if a script has a mistake. The first line that isn't UTF-8 is named ahead of any other
+  mistake, even if the bytes are in a comment. At the console, a mistake is reported and the session
+  goes on.
 - LF, CR LF and a lone CR each end one line, in any mixture, in a script and at the console. So a
   string can't hold a bare CR, and `\x0d` gives that byte.
 - No number in a transcript has a comma in it.

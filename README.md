@@ -58,7 +58,7 @@ task starts out running, with `pc`, `src`, `dst`, `cnt` and `acc` at 0, and has 
 
 ## Scripts
 A script has its texts and tasks first, and then the operator's commands. `;` starts a comment.
-Lines may end with LF, CR LF or CR.
+Lines may end with LF, CR LF or CR, and one that isn't UTF-8 is a mistake.
 A task runs from `task NAME` to `end`, and any line after its first may start with a label.
 `text NAME ADDRESS "STRING"` puts a string in memory, with the escapes `\n`, `\"`, `\\` and `\xHH`.
 A value is a number (`16` or `0x10`), an earlier text's address (`greeting`), its size (`#greeting`)
@@ -75,8 +75,13 @@ or a sum (`greeting+7`). `pc` takes a label or an instruction's number, counted 
 
 With `--console`, when input and output are both a terminal, Ctrl-C ends a `run` between ticks, even
 one in the script. The transcript says `run is interrupted`, and the next command is taken. No task
-is stopped, and no call retreats. At the prompt, Ctrl-C drops the half-typed line. Without
-`--console` or a terminal, it ends the program.
+is stopped, and no call retreats. During any other command it does nothing, and either way you lose
+no transcript and nothing that you typed ahead. At the prompt, Ctrl-C drops the half-typed line, and
+the terminal may drop what it has yet to show. Without `--console` or a terminal, it ends the program.
+
+You can use `&`, Ctrl-Z, `bg` and `fg` on the console. It turns on the terminal's `noflsh` mode while
+it obeys commands, and gives you the shell's usual modes at each prompt and when you leave. A program
+that's killed needn't put the modes back: if your shell doesn't, enter `stty -noflsh`.
 
 The exit code is 1 for a mistake in the script or at the console, 2 for a wrong command line or
 input that can't be read, and 3 if the transcript couldn't be written, or 141 if its pipe was closed.
@@ -205,8 +210,12 @@ The claims on commands cover those that finish and whose transcript could be wri
   causes is compared with the locks that came free.
 - Reading scripts, the command line, the console and the exit codes. Generated tasks have labels on
   any of their lines, and generated scripts and console input have any mixture of line endings.
+  Generated scripts also have bytes that aren't UTF-8, on any line.
 - Ctrl-C, on a simulated terminal and on a real one (test/terminal.py, which needs Python 3).
   Generated runs are broken into, and their transcript and kernel are compared with a counted run's.
+  It's pressed over and over during generated commands, in the script and typed ahead.
+- The terminal's modes, and Ctrl-C after `fg`, in generated sessions under bash and dash
+  (test/job_control.py).
 - A print and a copy of all memory, with a retreat after every tick, through the built program. So
   too a read of all memory, with a retreat or a change of the echo switch after every key, and a
   `type` of a million keys.

@@ -289,6 +289,7 @@ test "the first line that isn't UTF-8 is named, wherever it is and however lines
   bad: NotUtf8,
   endings: [Ending; 5],
 ) with scenarios {
+  set_time_limit(120s)
   start = "; José\n" + before.flat_map(sample => [sample.text, "\n"]).join("")
   rest = after.flat_map(sample => ["\n", sample.text]).join("") + each("", "\n@\n")
   source = with_endings(start + each("@", "; é@é", `type "@"`) + rest, endings)

@@ -63,13 +63,18 @@ A task runs from `task NAME` to `end`, and any line after its first may start wi
 `text NAME ADDRESS "STRING"` puts a string in memory, with the escapes `\n`, `\"`, `\\` and `\xHH`.
 A value is a number (`16` or `0x10`), an earlier text's address (`greeting`), its size (`#greeting`)
 or a sum (`greeting+7`). `pc` takes a label or an instruction's number, counted from 0.
+No word is reserved, so `read` or `echo` can name a task, a text or a label.
+
+Nothing runs if the script has a mistake. Otherwise tasks run only during a `run`, and one with no
+count doesn't end by itself if a task loops forever. At the console, a mistake is reported and the
+session goes on.
 
 | Command | What it does |
 |-|-|
 | `run [TICKS]` | runs for that long, or until no task is running, or no key is unread and every running task is waiting for keys |
 | `stop TASK`, `resume TASK` | stops a task at once, or lets it go on |
 | `show TASK`, `set TASK REGISTER=VALUE...` | shows or alters its registers. A running task is stopped for just that long |
-| `type "STRING"` | adds any number of bytes, written as in a `text`, to the end of the unread keys. It takes no tick, and puts nothing on the paper |
+| `type "STRING"` | adds any number of bytes, written as in a `text`, to the end of the unread keys. It takes no tick, says nothing, and puts nothing on the paper |
 | `echo on`, `echo off` | sets whether keys are typed on the paper as they're read. It starts off, takes no tick, and says nothing |
 | `locks`, `keys`, `paper`, `dump ADDRESS COUNT` | shows the locks, the unread keys, all that's been printed or echoed, or memory, and disturbs nobody |
 
@@ -185,8 +190,8 @@ means.
   print, or a key to read, then some task moves bytes in the next tick. The exception is a tick that
   a read spends letting go of its locks. That can happen once when the keys run out, and once when
   the echo switch changes.
-- It isn't proved how long any one call waits. One that needs two busy locks can wait for as long as
-  the operator keeps making it retreat.
+- It isn't proved how long any one call waits. A call that retreats keeps no place in any queue, so
+  one that needs two busy locks can wait for as long as the operator keeps making it retreat.
 
 **The operator's commands,** once they've been read (src/session.stet)
 - `stop`, `resume`, `show` and `set` change only the task that they name. They leave it the registers

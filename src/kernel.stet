@@ -37,6 +37,9 @@ pub type EventKind =
 // read got is the last that were typed before `keys_end`.
 pub data Exit { call: Call, released: LockSet, paper_end: Size, keys_end: Size }
 
+// Why a task leaves a call. It returns if the call is finished, and otherwise it retreats.
+type Reason = finished | stopped | out_of_keys | echo_switched
+
 pub type Kernel {
   pub readonly tasks: List<Task>,
   pub readonly locks: Locks,
@@ -141,30 +144,80 @@ pub fn Kernel.tick(edit self, edit events: List<Event>) {
 }
 
 // A call can trap, lock and work in a single turn. So if its locks are free, restarting it costs no
-// time, and it makes progress even if it's stopped after every tick.
-fn Kernel.give_turn(edit self, id: TaskId, edit events: List<Event>) {
+// time, and it makes progress even if it's stopped after every tick. Without `inline`, a turn
+// that's spent waiting for a lock takes about a tenth longer.
+inline fn Kernel.give_turn(edit self, id: TaskId, edit events: List<Event>) {
   require id < @tasks.size
   claim is_turn(old self, id, self) and spares_others(old self, id, self)
   claim never panics
 
-  @execute(id, edit events)
+  match @tasks[id].state {
+    :stopped(_) => return
+    :awaiting_keys(_) if not @keys.has_unread() => return
+    :ready(_) | :awaiting_keys(_) => @execute(id, edit events)
+    :locking(call, _) | :working(call) => if @needs_restart(call) { @restart_read(id, edit events) }
+  }
+
+  spec middle = self
   @take_locks(id, edit events)
   @work(id, edit events)
+
+  // A call goes on the same way however it got here, so the prover needn't follow each way in.
+  prove if middle.tasks[id].state is :locking(_, _) | :working(_) { is_turn(middle, id, self) }
+}
+
+// This is the only way out of a call. The locks, the registers and the state all change in one
+// step, so nobody can see a task that's partly out. It can't take the whole Kernel, whose claims
+// don't hold between a call's last unit and its return.
+fn Task.leave_call(
+  edit self,
+  id: TaskId,
+  reason: Reason,
+  edit locks: Locks,
+  paper: [u8],
+  keys: KeyQueue,
+) -> Exit {
+  proved require @state is :locking(_, _) | :working(_)
+
+  (:locking(call, _) | :working(call)) = @state else panic("the task is in a call")
+  exit = Exit {
+    call,
+    released: locks.held_by(id),
+    paper_end: paper.size,
+    keys_end: keys.read_count,
+  }
+
+  locks.release(id)
+  @state = match reason {
+    :finished => :ready(exit.call.leave())
+    :stopped => :stopped(exit.call.retreat())
+    :out_of_keys => :awaiting_keys(exit.call.retreat())
+    :echo_switched => :ready(exit.call.retreat())
+  }
+
+  exit
+}
+
+// A read needs other locks once the echo switch has changed, unless it's about to wait for keys.
+fn Kernel.needs_restart(self, call: Call) -> Bool {
+  call.is_outdated(@is_echo_on) and not call.is_out_of_keys(@keys)
+}
+
+// The read can't just add the teletype's lock, which comes first, since a print may hold that and
+// be waiting for one of the read's banks. So it lets go of them all, and makes its call afresh.
+fn Kernel.restart_read(edit self, id: TaskId, edit events: List<Event>) {
+  require id < @tasks.size
+  proved require @tasks[id].state is :locking(call, _) | :working(call) and @needs_restart(call)
+
+  exit = @tasks[id].leave_call(id, :echo_switched, edit @locks, @paper, @keys)
+  events.push(Event { task: id, kind: :outdated(exit) })
+  @tasks[id].state = trap(id, :read_keys, exit.call.retreat(), @is_echo_on, edit events)
 }
 
 fn Kernel.execute(edit self, id: TaskId, edit events: List<Event>) {
   require id < @tasks.size
 
-  registers = match @tasks[id].state {
-    :ready(current) => current
-    :awaiting_keys(current) if @keys.has_unread() => current
-    :locking(call, _) | :working(call)
-        if call.is_outdated(@is_echo_on) and not call.is_out_of_keys(@keys) => {
-      @retreat_to_restart(id, edit events)
-    }
-    else => return
-  }
-
+  (:ready(registers) | :awaiting_keys(registers)) = @tasks[id].state else return
   @tasks[id].state = match @tasks[id].program.get(registers.pc) {
     some(:set(changes)) => :ready(Registers { ..registers, pc: registers.pc + 1 }.changed(changes))
     some(:count_down(target)) => :ready(counted_down(registers, target))
@@ -175,22 +228,6 @@ fn Kernel.execute(edit self, id: TaskId, edit events: List<Event>) {
       :stopped(registers)
     }
   }
-}
-
-// A read needs other locks once the echo switch has changed. It can't just add the teletype's,
-// which comes first, since a print may hold that and be waiting for one of the read's banks. So it
-// lets go of them all, and this returns the registers for making the call afresh.
-fn Kernel.retreat_to_restart(edit self, id: TaskId, edit events: List<Event>) -> Registers {
-  require id < @tasks.size
-  proved require @tasks[id].state is :locking(_, _) | :working(_)
-
-  (:locking(call, _) | :working(call)) = @tasks[id].state else panic("the task is in a read")
-  exit = exit_of(call, @locks.held_by(id), @paper, @keys)
-  registers = exit.call.retreat()
-  @locks.release(id)
-  @tasks[id].state = :ready(registers)
-  events.push(Event { task: id, kind: :outdated(exit) })
-  registers
 }
 
 fn counted_down(registers: Registers, target: u16) -> Registers {
@@ -235,15 +272,8 @@ fn Kernel.wait_for_keys(edit self, id: TaskId, edit events: List<Event>) {
   proved require @tasks[id].state is :locking(spent, _) | :working(spent)
     and spent.is_out_of_keys(@keys)
 
-  (:locking(call, _) | :working(call)) = @tasks[id].state else panic("the task is in a read")
-  exit = exit_of(call, @locks.held_by(id), @paper, @keys)
-  @locks.release(id)
-  @tasks[id].state = :awaiting_keys(exit.call.retreat())
+  exit = @tasks[id].leave_call(id, :out_of_keys, edit @locks, @paper, @keys)
   events.push(Event { task: id, kind: :ran_out_of_keys(exit) })
-}
-
-fn exit_of(call: Call, released: LockSet, paper: [u8], keys: KeyQueue) -> Exit {
-  Exit { call, released, paper_end: paper.size, keys_end: keys.read_count }
 }
 
 fn Kernel.take_locks(edit self, id: TaskId, edit events: List<Event>) {
@@ -271,9 +301,7 @@ fn Kernel.work(edit self, id: TaskId, edit events: List<Event>) {
     call.work(edit @memory, edit @paper, edit @keys)
     if not call.is_finished() { return }
 
-    exit = exit_of(call, @locks.held_by(id), @paper, @keys)
-    @locks.release(id)
-    @tasks[id].state = :ready(exit.call.leave())
+    exit = @tasks[id].leave_call(id, :finished, edit @locks, @paper, @keys)
     events.push(Event { task: id, kind: :returned(exit) })
   }
 }
@@ -300,12 +328,7 @@ pub fn Kernel.stop(edit self, id: TaskId) -> Exit? {
       @tasks[id].state = :stopped(registers)
       none
     }
-    :locking(call, _) | :working(call) => {
-      exit = exit_of(call, @locks.held_by(id), @paper, @keys)
-      @locks.release(id)
-      @tasks[id].state = :stopped(exit.call.retreat())
-      exit
-    }
+    :locking(_, _) | :working(_) => @tasks[id].leave_call(id, :stopped, edit @locks, @paper, @keys)
   }
 }
 

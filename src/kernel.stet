@@ -133,8 +133,6 @@ pub fn Kernel.tick(edit self, edit events: List<Event>) {
       and (task.state is not :stopped(_) or @tasks[id].state == task.state)
   }
 
-  claim if @tasks.size == 1 { is_turn(old self, 0, self) }
-
   @clock += 1
   for id in 0..@tasks.size {
     invariant is_round(old self, id, self)

@@ -1,6 +1,7 @@
 // The proof that echo drops no key, doubles none, and never lets a password reach the paper. It
 // goes by the keys that left the queue, and not by any task's moves. The program never runs this.
-import ./kernel { Kernel, apparent, is_round, is_turn, spares_others }
+import ./kernel { Kernel, apparent, is_round }
+import ./rounds { by_each_turn }
 
 // Unless a task is printing, a tick adds just the keys that it read to the paper if echo is on, and
 // nothing if it's off.
@@ -12,18 +13,7 @@ pub proof fn only_keys_that_are_read_are_echoed(before: Kernel, count: Size, aft
 
   claim has_only_echoed(before, count, after)
 
-  if count > 0 {
-    last = count - 1
-    prove every middle: Kernel {
-      if is_round(before, last, middle)
-          and is_turn(middle, last, after)
-          and spares_others(middle, last, after) {
-        has_only_echoed(before, count, after)
-      }
-    } by {
-      only_keys_that_are_read_are_echoed(before, last, middle)
-    }
-  }
+  by_each_turn(before, count, after, (turns, now) => has_only_echoed(before, turns, now))
 }
 
 // Whether that's so of the first `count` tasks' turns, while the rest have yet to take theirs.

@@ -1,12 +1,13 @@
 // The proof that each byte is moved exactly once among any number of tasks, whatever the operator
 // does. The program never runs this. It drives the real kernel, and keeps a history beside it.
-import ./kernel { Event, Kernel, apparent, is_round, is_turn, next_key, spares_others }
+import ./kernel { Event, Kernel, apparent, is_round, is_turn, next_key }
 import ./machine { Changes, TaskId }
 import ./meaning { burst, fits, stepped }
 import ./moves {
   Media, Move, keys_in, moves_alone, moves_in_step, moves_mean_the_call, registers_alone, replayed,
   replays_join,
 }
+import ./rounds { by_each_turn, is_only_turn }
 
 pub type Action =
   | tick
@@ -207,29 +208,37 @@ spec fn has_stepped(before: Kernel, count: Size, after: Kernel, end: Kernel) -> 
     }
 }
 
+// Whether the first `count` tasks are already as they will be at the end of the tick.
+spec fn is_settled(count: Size, now: Kernel, end: Kernel) -> Bool {
+  count <= now.tasks.size
+    and count <= end.tasks.size
+    and every id in 0..count { now.tasks[id].state == end.tasks[id].state }
+}
+
 proof fn a_round_is_its_moves(before: Kernel, count: Size, after: Kernel, end: Kernel) {
-  require count <= after.tasks.size, count <= end.tasks.size, is_round(before, count, after)
-  require every id in 0..count { after.tasks[id].state == end.tasks[id].state }
+  require is_round(before, count, after), is_settled(count, after, end)
   claim has_stepped(before, count, after, end)
 
-  if count > 0 {
-    last = count - 1
-    prove every middle: Kernel {
-      if is_round(before, last, middle)
-          and is_turn(middle, last, after)
-          and spares_others(middle, last, after) {
-        has_stepped(before, count, after, end)
+  prove every id in 0..count {
+    every middle: Kernel, next: Kernel {
+      if has_stepped(before, id, middle, end)
+          and is_only_turn(middle, id, next)
+          and next.tasks[id].state == end.tasks[id].state {
+        has_stepped(before, id + 1, next, end)
       }
-    } by {
-      a_round_is_its_moves(before, last, middle, end)
-      a_turn_is_its_moves(middle, last, after)
-      replays_join(
-        media(before),
-        moves_in_round(before, last, end),
-        moves_in_turn(before, last, next_key(middle), end),
-      )
     }
+  } by {
+    a_turn_is_its_moves(middle, id, next)
+    replays_join(
+      media(before),
+      moves_in_round(before, id, end),
+      moves_in_turn(before, id, next_key(middle), end),
+    )
   }
+
+  by_each_turn(before, count, after, (turns, now) => {
+    not is_settled(turns, now, end) or has_stepped(before, turns, now, end)
+  })
 }
 
 proof fn a_share_of_a_round(before: Kernel, count: Size, after: Kernel, id: TaskId) {

@@ -3,6 +3,7 @@ import ./kernel { Kernel, apparent, is_in_outdated_read, is_round, is_turn, spar
 import ./locks { Lock, keyboard, lock_count, teletype }
 import ./machine { TaskId }
 import ./meaning { fits, lacks_key }
+import ./rounds { by_each_turn, is_only_turn }
 
 // If any running task has bytes to copy or print, or a key to read, then some task moves bytes in
 // the next tick. A sleep or an empty call doesn't count, since it would get on even if all the rest
@@ -54,18 +55,9 @@ proof fn a_round_updates_reads(before: Kernel, count: Size, after: Kernel) {
   require is_round(before, count, after)
   claim is_up_to_date(count, after) and after.tasks.size == before.tasks.size
 
-  if count > 0 {
-    last = count - 1
-    prove every middle: Kernel {
-      if is_round(before, last, middle)
-          and is_turn(middle, last, after)
-          and spares_others(middle, last, after) {
-        is_up_to_date(count, after) and after.tasks.size == before.tasks.size
-      }
-    } by {
-      a_round_updates_reads(before, last, middle)
-    }
-  }
+  by_each_turn(before, count, after, (turns, now) => {
+    is_up_to_date(turns, now) and now.tasks.size == before.tasks.size
+  })
 }
 
 spec fn is_up_to_date(count: Size, kernel: Kernel) -> Bool {
@@ -92,18 +84,9 @@ proof fn a_round_without_keys(before: Kernel, count: Size, after: Kernel) {
   require is_round(before, count, after), before.keys.unread().is_empty()
   claim has_let_go(count, after) and after.tasks.size == before.tasks.size
 
-  if count > 0 {
-    last = count - 1
-    prove every middle: Kernel {
-      if is_round(before, last, middle)
-          and is_turn(middle, last, after)
-          and spares_others(middle, last, after) {
-        has_let_go(count, after) and after.tasks.size == before.tasks.size
-      }
-    } by {
-      a_round_without_keys(before, last, middle)
-    }
-  }
+  by_each_turn(before, count, after, (turns, now) => {
+    has_let_go(turns, now) and now.tasks.size == before.tasks.size
+  })
 }
 
 // Whether no key is unread, and none of the first `count` tasks holds a lock for a read.
@@ -169,19 +152,21 @@ proof fn a_still_round_stalls(before: Kernel, count: Size, after: Kernel) {
   require every id in 0..count { not has_moved_bytes(before, id, after) }
   claim is_stalled(before, count, after)
 
-  if count > 0 {
-    last = count - 1
-    prove every middle: Kernel {
-      if is_round(before, last, middle)
-          and is_turn(middle, last, after)
-          and spares_others(middle, last, after) {
-        is_stalled(before, count, after)
+  prove every id in 0..count {
+    every middle: Kernel, next: Kernel {
+      if is_stalled(before, id, middle)
+          and is_only_turn(middle, id, next)
+          and not has_moved_bytes(before, id, next) {
+        is_stalled(before, id + 1, next)
       }
-    } by {
-      a_still_round_stalls(before, last, middle)
-      a_still_turn_frees_nothing(middle, last, after)
     }
+  } by {
+    a_still_turn_frees_nothing(middle, id, next)
   }
+
+  by_each_turn(before, count, after, (turns, now) => {
+    (any id in 0..turns { has_moved_bytes(before, id, now) }) or is_stalled(before, turns, now)
+  })
 }
 
 proof fn a_still_turn_frees_nothing(before: Kernel, id: TaskId, after: Kernel) {

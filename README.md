@@ -162,7 +162,7 @@ means.
   then. A sleep never waits for a lock.
 - The kernel never panics in a turn, a stop, an edit or a resume.
 
-**Each byte exactly once** (src/interleaving.stet, moves.stet, exactly_once.stet and lone_reader.stet)
+**Each byte exactly once** (src/interleaving.stet, moves.stet, lone_call.stet and lone_reader.stet)
 - However it's stopped and resumed, a task reads and writes the same addresses in the same order as
   it would alone, given the same keys: each byte of each call once, lowest first. If its registers
   are edited, this holds afresh from the edit. Nothing but the tasks' calls changes memory or paper.

@@ -5,13 +5,14 @@
 import ./key_queue { KeyQueue }
 import ./machine { Memory, Registers, Service, memory_size }
 import ./meaning {
-  burst, copied, echoed, echoes, ends_line, fits, keys_taken, memory_after, shows_remainder, typed,
+  burst, copied, echoed, echoes, ends_line, fits, keys_taken, memory_after, shows_remainder,
+  printed,
 }
 
 pub type Call {
   pub readonly service: Service,
   pub readonly caller: Registers,  // as the trap left them, with pc already past the call
-  pub readonly is_echoing: Bool,   // whether it's a read that types its keys on the paper
+  pub readonly is_echoing: Bool,   // whether it's a read that puts its keys on the paper
   pub readonly done: u16 = 0,
   pub readonly has_newline: Bool = false,  // whether a read has stored one
 }
@@ -62,7 +63,7 @@ pub fn Call.work(edit self, edit memory: Memory, edit paper: List<u8>, edit keys
   claim memory[..] == memory_after(@service, start, units, old memory, (old keys).unread())
   claim paper
     == old paper
-      + typed(@service, start, units, old memory)
+      + printed(@service, start, units, old memory)
       + echoed(@service, @is_echoing, units, (old keys).unread())
   claim keys.typed == (old keys).typed
     and keys.read_count == (old keys).read_count + keys_taken(@service, units)

@@ -52,19 +52,19 @@ spec fn work_of(call: Call) -> Work {
   Work { service: call.service, start: call.caller, is_echo_on: call.is_echoing }
 }
 
-// Whether two calls both type or both read, or one touches `here` and the other `there`, in the
-// same bank.
+// Whether two calls both use the teletype or the keyboard, or one touches `here` and the other
+// `there`, in the same bank.
 spec fn clash(first: Work, here: Size, second: Work, there: Size) -> Bool {
-  (types(first) and types(second))
-    or (reads(first) and reads(second))
+  (uses_teletype(first) and uses_teletype(second))
+    or (uses_keyboard(first) and uses_keyboard(second))
     or (touches(first, here) and touches(second, there) and here / 4096 == there / 4096)
 }
 
-spec fn types(work: Work) -> Bool {
-  (work.service is :print_text and work.start.cnt > 0) or (reads(work) and work.is_echo_on)
+spec fn uses_teletype(work: Work) -> Bool {
+  (work.service is :print_text and work.start.cnt > 0) or (uses_keyboard(work) and work.is_echo_on)
 }
 
-spec fn reads(work: Work) -> Bool { work.service is :read_keys and work.start.cnt > 0 }
+spec fn uses_keyboard(work: Work) -> Bool { work.service is :read_keys and work.start.cnt > 0 }
 
 spec fn touches(work: Work, address: Int) -> Bool {
   (has_source(work.service) and 0 <= address - work.start.src < work.start.cnt)

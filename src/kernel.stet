@@ -8,7 +8,7 @@ import ./locks { Lock, LockSet, Locks, is_needed, lock_count }
 import ./machine { Changes, Memory, Program, Registers, Service, TaskId }
 import ./meaning {
   burst, echoed, echoes, ends_line, fits, keys_taken, lacks_key, memory_after, needs,
-  shows_remainder, stepped, typed,
+  shows_remainder, stepped, printed,
 }
 
 pub type State =
@@ -33,7 +33,7 @@ pub type EventKind =
   | faulted(Service, Registers)
   | halted(Registers)
 
-// How a call ended. What a print typed is the last `call.done` bytes before `paper_end`, and what a
+// How a call ended. What it printed is the last `call.done` bytes before `paper_end`, and what a
 // read got is the last that were typed before `keys_end`.
 pub data Exit { call: Call, released: LockSet, paper_end: Size, keys_end: Size }
 
@@ -45,7 +45,7 @@ pub type Kernel {
   pub readonly locks: Locks,
   pub readonly memory: Memory,
   pub readonly keys: KeyQueue,
-  pub readonly paper: List<u8> = [],  // all that the teletype has typed
+  pub readonly paper: List<u8> = [],  // all that has been printed or echoed
   pub readonly is_echo_on: Bool = false,
   pub readonly clock: Size = 0,
 }

@@ -65,7 +65,7 @@ test "a call that runs off the end of memory stops its task before it moves anyt
   expect kernel.memory[0x7fff] == 0
 }
 
-test "stopping a print gives the teletype to the next task, and resuming types the rest" {
+test "stopping a print gives the teletype to the next task, and resuming prints the rest" {
   var kernel = boot([one_call(:print_text, 0, 0, 5), one_call(:print_text, 23, 0, 3)])
   kernel.run_for(3)
   expect kernel.registers(0) is none
@@ -134,7 +134,7 @@ test "a read that runs out of keys lets go of its locks, and goes on when there 
   expect kernel.memory[100..105] == "ABC\n\0".bytes and kernel.keys.unread() == "D".bytes
 }
 
-test "a read types each key in the turn that stores it, if echo is on then" {
+test "a read echoes each key in the turn that stores it, if echo is on then" {
   var kernel = boot([one_call(:read_keys, 0, 100, 9)])
   is_on = each(true, false)
   kernel.set_echo(not is_on)

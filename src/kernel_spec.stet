@@ -62,7 +62,7 @@ spec fn is_turn_in_call(before: Kernel, id: TaskId, service: Service, after: Ker
     and after.memory[..] == memory_after(service, start, units, before.memory, keys)
     and after.paper
       == before.paper
-        + typed(service, start, units, before.memory)
+        + printed(service, start, units, before.memory)
         + echoed(service, before.is_echo_on, units, keys)
     and after.is_echo_on == before.is_echo_on
     and after.keys.typed == before.keys.typed

@@ -47,7 +47,7 @@ fn run_session(parsed: Script, options: Options, keyboard: Keyboard?) -> u8 {
   print_size = if keyboard is none { batch_print_size } else { terminal_print_size }
   var session = Session.new(parsed.setup, print_size)
   for order in parsed.orders {
-    session.echo(order.words)
+    session.quote_command(order.words)
     obey(edit session, order.command, keyboard)
   }
 
@@ -66,7 +66,7 @@ fn run_console(edit session: Session, setup: Setup, keyboard: Keyboard?) -> u8 {
     }
 
     some(Order { words, command }) = order else continue
-    if keyboard is none { session.echo(words) }
+    if keyboard is none { session.quote_command(words) }
     obey(edit session, command, keyboard)
   }
 }

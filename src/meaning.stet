@@ -73,8 +73,8 @@ pub spec fn keys_taken(service: Service, done: Int) -> Int {
   if service is :read_keys { done } else { 0 }
 }
 
-// What those units type.
-pub spec fn typed(service: Service, start: Registers, done: Int, memory: [u8]) -> [u8] {
+// What those units print.
+pub spec fn printed(service: Service, start: Registers, done: Int, memory: [u8]) -> [u8] {
   end = start.src + done
   if service is :print_text and start.src <= end <= memory.size {
     memory[start.src..end]
@@ -83,7 +83,7 @@ pub spec fn typed(service: Service, start: Registers, done: Int, memory: [u8]) -
   }
 }
 
-// Whether a call types the keys that it takes.
+// Whether a call puts the keys that it takes on the paper.
 pub spec fn echoes(service: Service, is_echo_on: Bool) -> Bool {
   service is :read_keys and is_echo_on
 }

@@ -3,10 +3,10 @@
 import ./machine { Program, Registers, Service, TaskId }
 import ./meaning {
   burst, echoed, ends_line, fits, has_destination, has_source, keys_taken, memory_after,
-  shows_remainder, stepped, typed,
+  shows_remainder, stepped, printed,
 }
 
-// One byte that a task copies or types, one key that it reads, or one tick that it sleeps.
+// One byte that a task copies or prints, one key that it reads, or one tick that it sleeps.
 pub spec data Move { task: Int, service: Service, src: Int, dst: Int, key: u8? }
 
 // The keys that these moves read, in order.
@@ -193,7 +193,7 @@ pub proof fn moves_mean_the_call(
   claim after.memory == memory_after(service, start, count, first.memory, keys)
   claim after.paper
     == first.paper
-      + typed(service, start, count, first.memory)
+      + printed(service, start, count, first.memory)
       + echoed(service, first.is_echo_on, count, keys)
   claim keys_in(moves) == keys[..keys_taken(service, count)]
 

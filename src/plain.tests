@@ -18,7 +18,7 @@ pub data PlainCall {
   wanted: List<Int>,  // the locks that it has yet to take
   awaited: Int? = none,
   moved: Int = 0,
-  typed: List<u8> = [],
+  printed: List<u8> = [],
   got: List<u8> = [],
 }
 
@@ -175,7 +175,7 @@ fn PlainMachine.move_bytes(edit self, id: Int, edit call: PlainCall) {
 
     if call.service is :print_text {
       @paper.push(@memory[registers.src])
-      call.typed.push(@memory[registers.src])
+      call.printed.push(@memory[registers.src])
     }
 
     if call.service is :read_keys {
@@ -193,7 +193,7 @@ fn PlainMachine.move_bytes(edit self, id: Int, edit call: PlainCall) {
 }
 
 fn PlainMachine.end_call(edit self, id: Int, call: PlainCall) {
-  if not call.typed.is_empty() { @add_detail("typed \"{spelled(call.typed)}\"") }
+  if not call.printed.is_empty() { @add_detail("typed \"{spelled(call.printed)}\"") }
   if not call.got.is_empty() { @add_detail("got \"{spelled(call.got)}\"") }
   if not @tasks[id].held.is_empty() { @add_detail("unlocks {lock_names(@tasks[id].held)}") }
   @tasks[id].held.clear()

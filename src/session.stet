@@ -102,7 +102,8 @@ pub fn Session.new(setup: Setup, print_size: Size = batch_print_size) -> Session
   }
 }
 
-pub fn Session.echo(edit self, words: Str) { @transcript.pending.add("* {words}\n") }
+// Puts a command in the transcript, as if it had been entered at the prompt.
+pub fn Session.quote_command(edit self, words: Str) { @transcript.pending.add("* {words}\n") }
 
 pub fn Session.obey<E>(edit self, command: Command, print: fn(Str) fails E) {
   claim if succeeds { is_obeyed(old @kernel, command, is_interrupted(), @kernel) }
@@ -126,10 +127,10 @@ pub fn Session.obey<E>(edit self, command: Command, print: fn(Str) fails E) {
     :paper => @transcript.show_paper(@kernel)
   }
 
-  @flush(print)
+  @print_pending(print)
 }
 
-fn Session.flush<E>(edit self, print: fn(Str) fails E) {
+fn Session.print_pending<E>(edit self, print: fn(Str) fails E) {
   if not @transcript.pending.is_empty() { print(@transcript.pending) }
   @transcript.pending.clear()
 }
@@ -157,7 +158,7 @@ fn Session.run<E>(edit self, ticks: Int?, print: fn(Str) fails E) {
     turns += @kernel.tasks.size
     if @transcript.pending.size >= @print_size or turns >= print_interval {
       turns = 0
-      @flush(print)
+      @print_pending(print)
       if BreakKey.look() is :pressed(is_echoed) {
         if is_echoed { @transcript.pending.add("\n") }
         return @transcript.announce(@kernel, "run is interrupted")

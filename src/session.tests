@@ -280,26 +280,33 @@ test "a run that prints nothing soon looks at the break key, however many tasks 
 }
 
 // Someone who sees only the transcript, and redoes by hand whatever it says was moved.
-type Reader {
+type Auditor {
   memory: Memory,
   paper: List<u8> = [],
-  got: List<u8> = [],                  // every key that a read has reported
-  calls: Map<Text, ReadCall> = Map(),  // each task's latest
-  leaving: ReadCall? = none,           // the call that the next details are about
+  got: List<u8> = [],                      // every key that a read has reported
+  calls: Map<Text, ReportedCall> = Map(),  // each task's latest
+  leaving: ReportedCall? = none,           // the call that the next details are about
   unlocked: Text = "",
 }
 
-data ReadCall { service: Text, src: Int, dst: Int, cnt: Int, moved: Int = 0, has_tty: Bool = false }
+data ReportedCall {
+  service: Text,
+  src: Int,
+  dst: Int,
+  cnt: Int,
+  moved: Int = 0,
+  has_tty: Bool = false,
+}
 
 fn argument(words: [Str], prefix: Str) -> Int {
   word = words.first_where(word => word.starts_with(prefix)) else return 0
   syntax.parse_number(word.trim_prefix(prefix))
 }
 
-fn Reader.read(edit self, line: Str) {
+fn Auditor.follow(edit self, line: Str) {
   words = line.words().list()
   match words[..] {
-    [_, name, "calls", service, ..] => @calls[name] = ReadCall {
+    [_, name, "calls", service, ..] => @calls[name] = ReportedCall {
       service,
       src: argument(words, "src="),
       dst: argument(words, "dst="),
@@ -316,12 +323,12 @@ fn Reader.read(edit self, line: Str) {
   }
 }
 
-fn Reader.read_detail(edit self, detail: Str) {
+fn Auditor.follow_detail(edit self, detail: Str) {
   call = @leaving else panic("a detail follows a return or a retreat")
   if detail.starts_with("typed ") {
-    typed = syntax.split_line(detail).quoted else panic("what's typed is quoted")
-    expect typed == @memory[call.src..call.src + call.moved]
-    @paper.extend(typed)
+    printed = syntax.split_line(detail).quoted else panic("what's printed is quoted")
+    expect printed == @memory[call.src..call.src + call.moved]
+    @paper.extend(printed)
   } else if detail.starts_with("got ") {
     got = syntax.split_line(detail).quoted else panic("what's got is quoted")
     has_returned = call.moved == 0
@@ -352,23 +359,23 @@ fn distance(moves: [List<Str>], register: Str) -> Int {
 }
 
 // A call has its banks to itself, so doing all of its work as it leaves gives the same memory.
-fn Reader.redo(edit self, name: Str, service: Str, moved: Int) {
+fn Auditor.redo(edit self, name: Str, service: Str, moved: Int) {
   call = @calls.swap_remove(name) else panic("a task leaves only a call that it made")
   expect service == call.service
   if service == "copy" {
     for offset in 0..moved { @memory[call.dst + offset] = @memory[call.src + offset] }
   }
 
-  @leaving = ReadCall { ..call, moved }
+  @leaving = ReportedCall { ..call, moved }
 }
 
-fn Session.obey_with_reader(edit self, command: Command, edit reader: Reader) {
+fn Session.obey_with_auditor(edit self, command: Command, edit auditor: Auditor) {
   owners = copy @kernel.locks.owners
   var reply = ""
   @obey(command, text => reply.add(text))
-  reader.unlocked.clear()
+  auditor.unlocked.clear()
   for line in reply.lines() {
-    if line[..6].is_blank() { reader.read_detail(line.trim()) } else { reader.read(line) }
+    if line[..6].is_blank() { auditor.follow_detail(line.trim()) } else { auditor.follow(line) }
   }
 
   if command is not :run(_) {
@@ -377,15 +384,15 @@ fn Session.obey_with_reader(edit self, command: Command, edit reader: Reader) {
       if owner != @kernel.locks.owners[lock] { freed.push(lock) }
     }
 
-    expect reader.unlocked == lock_names(freed)
+    expect auditor.unlocked == lock_names(freed)
   }
 
   for id, task in @kernel.tasks {
-    expect reader.calls.has(names[id]) == (task.state is :locking(_, _) | :working(_))
+    expect auditor.calls.has(names[id]) == (task.state is :locking(_, _) | :working(_))
   }
 
-  if reader.calls.is_empty() {
-    expect reader.memory == @kernel.memory and reader.paper == @kernel.paper
+  if auditor.calls.is_empty() {
+    expect auditor.memory == @kernel.memory and auditor.paper == @kernel.paper
   }
 }
 
@@ -404,11 +411,11 @@ test "the transcript's retreats tell what was really moved and unlocked" (
   for address in 0..memory.size { memory[address] = u8(address % 251) }
   programs = pieces.map(each_task => Program(each_task.flat_map(instructions)))
   var session = Session { kernel: Kernel.new(programs, memory), transcript: Transcript.new(names) }
-  var reader = Reader { memory }, all_keys = List<u8>()
+  var auditor = Auditor { memory }, all_keys = List<u8>()
   for (presses, ticks, id, interruption) in steps {
     all_keys.extend(keys_of(presses))
-    session.obey_with_reader(:type_keys(keys_of(presses)), edit reader)
-    session.obey_with_reader(:run(ticks), edit reader)
+    session.obey_with_auditor(:type_keys(keys_of(presses)), edit auditor)
+    session.obey_with_auditor(:run(ticks), edit auditor)
     command: Command = match interruption {
       :stop => :stop(id)
       :resume => :resume(id)
@@ -417,10 +424,10 @@ test "the transcript's retreats tell what was really moved and unlocked" (
       :set(src, dst, cnt) => :set(id, Changes { src: src?.address, dst: dst?.address, cnt })
     }
 
-    session.obey_with_reader(command, edit reader)
+    session.obey_with_auditor(command, edit auditor)
   }
 
-  for id in 0..3 { session.obey_with_reader(:stop(id), edit reader) }
-  expect reader.calls.is_empty()
-  expect reader.got + session.kernel.keys.unread() == all_keys
+  for id in 0..3 { session.obey_with_auditor(:stop(id), edit auditor) }
+  expect auditor.calls.is_empty()
+  expect auditor.got + session.kernel.keys.unread() == all_keys
 }

@@ -81,6 +81,7 @@ pub fn Transcript.report_retreat(
   @add_detail(moves)
 }
 
+// The line that says `typed` is about the teletype's output, and not about keys.
 fn Transcript.add_exit(edit self, kernel: Kernel, exit: Exit) {
   if exit.call.service is :print_text and exit.call.done > 0 {
     @add_detail(

@@ -37,7 +37,7 @@ test "a retreat shows what was typed, what was unlocked and each register that m
     """
 }
 
-test "typed bytes are safe to show, and read back as a script's string" (bytes: List<u8>) {
+test "any bytes are safe to show, and read back as a script's string" (bytes: List<u8>) {
   text = escaped(bytes)
   expect text.bytes.all(byte => byte is ' '..='~')
   expect syntax.split_line("\"{text}\"").quoted == bytes

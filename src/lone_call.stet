@@ -1,8 +1,9 @@
-// The proof that a whole call moves each byte exactly once, however it's stopped. The program never
-// runs this. It drives the real kernel so that the prover can follow a call from start to end.
+// The proof that stops cost a lone task's copy, print or sleep nothing, not even time. The program
+// never runs this. It drives the real kernel so that the prover can follow a call from start to
+// end.
 import ./kernel { Event, Kernel, apparent }
 import ./machine { Registers, Service }
-import ./meaning { copied, fits, memory_after, shows_remainder, typed }
+import ./meaning { copied, fits, memory_after, shows_remainder, printed }
 import ./moves { units_in }
 
 // Runs a lone task's copy, print or sleep for as many ticks as `stops` has items, or until it
@@ -15,7 +16,7 @@ pub fn run_with_stops(edit kernel: Kernel, service: Service, start: Registers, s
   // How many stops there were doesn't come into it.
   spec done = units_in(service, start, stops.size)
   claim kernel.memory[..] == memory_after(service, start, done, old kernel.memory, [])
-  claim kernel.paper == old kernel.paper + typed(service, start, done, old kernel.memory)
+  claim kernel.paper == old kernel.paper + printed(service, start, done, old kernel.memory)
   claim kernel.tasks.size == 1
     and shows_remainder(service, start, done, apparent(kernel.tasks[0].state))
 
@@ -53,7 +54,7 @@ spec fn is_under_way(
     and apparent(now.tasks[0].state).pc == start.pc
     and shows_remainder(service, start, done, apparent(now.tasks[0].state))
     and now.memory[..] == memory_after(service, start, done, first.memory, [])
-    and now.paper == first.paper + typed(service, start, done, first.memory)
+    and now.paper == first.paper + printed(service, start, done, first.memory)
 }
 
 // Copying one part and then the next is the same as copying both at once.

@@ -162,7 +162,7 @@ means.
   then. A sleep never waits for a lock.
 - The kernel never panics in a turn, a stop, an edit or a resume.
 
-**Each byte exactly once** (src/interleaving.stet, moves.stet, lone_call.stet and lone_reader.stet)
+**Each byte exactly once** (src/exactly_once.stet, moves.stet, lone_call.stet and lone_reader.stet)
 - However it's stopped and resumed, a task reads and writes the same addresses in the same order as
   it would alone, given the same keys: each byte of each call once, lowest first. If its registers
   are edited, this holds afresh from the edit. Nothing but the tasks' calls changes memory or paper.
@@ -177,7 +177,7 @@ means.
   split among `type` commands, however often it's stopped, and whether echo is on, off or changed
   partway.
 
-**Echo** (src/kernel.stet, interleaving.stet and echo_only.stet)
+**Echo** (src/kernel.stet, exactly_once.stet and echo_only.stet)
 - The switch starts off, and no task changes it.
 - Each key that's read while echo is on goes on the paper once, in the turn that stores it, however
   the readers are stopped, altered and resumed and the switch is changed. All else on the paper was

@@ -1,7 +1,7 @@
 // The proof that a line lands the same, however it's typed, however its reader is stopped and
 // wherever the echo switch stands. The program never runs this. It drives the real kernel so that
 // the prover can follow a whole read.
-import ./interleaving { Action, typed_by }
+import ./exactly_once { Action, typed_by }
 import ./kernel { Event, Kernel, apparent }
 import ./machine { Registers }
 import ./meaning { fits, shows_remainder }

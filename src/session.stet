@@ -18,7 +18,7 @@ const print_interval = 1 << 14
 // How the operator breaks into a run.
 pub port BreakKey {
   // Says whether it has been pressed since the last look, and if so whether that showed as ^C.
-  look() within forever -> untouched | pressed(is_echoed: Bool)
+  look() within forever -> untouched | pressed(is_shown: Bool)
 }
 
 type NoBreakKey {}
@@ -159,8 +159,8 @@ fn Session.run<E>(edit self, ticks: Int?, print: fn(Str) fails E) {
     if @transcript.pending.size >= @print_size or turns >= print_interval {
       turns = 0
       @print_pending(print)
-      if BreakKey.look() is :pressed(is_echoed) {
-        if is_echoed { @transcript.pending.add("\n") }
+      if BreakKey.look() is :pressed(is_shown) {
+        if is_shown { @transcript.pending.add("\n") }
         return @transcript.announce(@kernel, "run is interrupted")
       }
     }

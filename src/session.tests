@@ -222,7 +222,7 @@ type LateKey { looks_left: Size }
 
 LateKey is BreakKey {
   fn look(edit self) -> BreakKey.look {
-    if @looks_left == 0 { return :pressed(is_echoed: false) }
+    if @looks_left == 0 { return :pressed(is_shown: false) }
     @looks_left -= 1
     :untouched
   }

@@ -11,39 +11,70 @@ const tour: Str = embed "../demos/tour.ops"
 const fault: Str = embed "../demos/fault.ops"
 const greeter: Str = embed "../demos/greeter.ops"
 
-fn with_script(source: Str, scene: fn()) {
+// Runs `scene` on a machine where the file `in` holds the script.
+fn with_script(source: [u8], scene: fn()) {
   scenarios.run(main, autostart: false, files: [("in", source)], scene)
 }
 
-test "the first demo" with scenarios {
-  with_script(hello, () => {
-    expect run_command("in") == CommandResult {
-      stdout: """
-        * run 5
-             2  alice  calls print src=0x1000 cnt=13
-             2  alice  locks tty, bank 1
-        * stop alice
-             5  alice  RETREATS from print after 4 of 13 bytes
-                         typed "HELL"
-                         unlocks tty, bank 1
-                         pc 2 -> 1, src 0x1000 -> 0x1004, cnt 13 -> 9
-             5  alice  is stopped at pc=1 src=0x1004 dst=0x0000 cnt=9 acc=0
-        * resume alice
-             5  alice  resumes at pc=1
-        * run
-             6  alice  calls print src=0x1004 cnt=9
-             6  alice  locks tty, bank 1
-            14  alice  returns from print
-                         typed "O, WORLD\\n"
-                         unlocks tty, bank 1
-            15  alice  halts at pc=2
-            15  no task is running
-        * paper
-                | HELLO, WORLD
+fn expect_transcript(source: Str, transcript: Str) {
+  with_script(source, () => {
+    expect run_command("in") == CommandResult { stdout: transcript }
+  })
+}
 
-        """,
+// `source` is bytes, since it needn't be UTF-8.
+fn expect_mistake(source: [u8], message: Str) {
+  with_script(source, () => {
+    expect run_command("in") == CommandResult { exit_code: 1, stderr: "cleanstop: {message}\n" }
+  })
+}
+
+// Pipes `input` to the console. Each of `mistakes` is a message, and any makes the exit code 1.
+fn expect_console(source: Str, input: Str, transcript: Str, mistakes: [Str] = []) {
+  with_script(source, () => {
+    expect run_command("in --console", input: input) == CommandResult {
+      exit_code: if mistakes.is_empty() { 0 } else { 1 },
+      stdout: transcript,
+      stderr: mistakes.map(message => "cleanstop: {message}\n").join(""),
     }
   })
+}
+
+const ticking_clock = """
+  text m 0x1000 "TICK\\n"
+  task clock
+  top: set src=m cnt=#m
+    print
+    jump top
+  end
+
+  """
+
+test "the first demo" with scenarios {
+  expect_transcript(hello, """
+    * run 5
+         2  alice  calls print src=0x1000 cnt=13
+         2  alice  locks tty, bank 1
+    * stop alice
+         5  alice  RETREATS from print after 4 of 13 bytes
+                     typed "HELL"
+                     unlocks tty, bank 1
+                     pc 2 -> 1, src 0x1000 -> 0x1004, cnt 13 -> 9
+         5  alice  is stopped at pc=1 src=0x1004 dst=0x0000 cnt=9 acc=0
+    * resume alice
+         5  alice  resumes at pc=1
+    * run
+         6  alice  calls print src=0x1004 cnt=9
+         6  alice  locks tty, bank 1
+        14  alice  returns from print
+                     typed "O, WORLD\\n"
+                     unlocks tty, bank 1
+        15  alice  halts at pc=2
+        15  no task is running
+    * paper
+            | HELLO, WORLD
+
+    """)
 }
 
 test "the other demos end as their comments say" with scenarios {
@@ -83,43 +114,38 @@ test "a retreat's large counts have no commas" with scenarios {
     + "task mover\n  set src=0 dst=0x4000 cnt=16384\n  copy\nend\n"
     + "run 2000\nstop nap\nrun 10\nstop mover\nresume nap\nrun\n"
   banks = "bank 0, bank 1, bank 2, bank 3, bank 4, bank 5, bank 6, bank 7"
-  with_script(source, () => {
-    expect run_command("in") == CommandResult {
-      stdout: """
-        * run 2000
-             2  nap    calls sleep cnt=9000
-             2  mover  calls copy src=0x0000 dst=0x4000 cnt=16384
-             2  mover  locks {banks}
-        * stop nap
-          2000  nap    RETREATS from sleep after 1999 of 9000 ticks
-                         pc 2 -> 1, cnt 9000 -> 7001
-          2000  nap    is stopped at pc=1 src=0x0000 dst=0x0000 cnt=7001 acc=0
-        * run 10
-        * stop mover
-          2010  mover  RETREATS from copy after 16072 of 16384 bytes
-                         unlocks {banks}
-                         pc 2 -> 1, src 0x0000 -> 0x3ec8, dst 0x4000 -> 0x7ec8, cnt 16384 -> 312
-          2010  mover  is stopped at pc=1 src=0x3ec8 dst=0x7ec8 cnt=312 acc=0
-        * resume nap
-          2010  nap    resumes at pc=1
-        * run
-          2011  nap    calls sleep cnt=7001
-          9011  nap    returns from sleep
-          9012  nap    halts at pc=2
-          9012  no task is running
+  expect_transcript(source, """
+    * run 2000
+         2  nap    calls sleep cnt=9000
+         2  mover  calls copy src=0x0000 dst=0x4000 cnt=16384
+         2  mover  locks {banks}
+    * stop nap
+      2000  nap    RETREATS from sleep after 1999 of 9000 ticks
+                     pc 2 -> 1, cnt 9000 -> 7001
+      2000  nap    is stopped at pc=1 src=0x0000 dst=0x0000 cnt=7001 acc=0
+    * run 10
+    * stop mover
+      2010  mover  RETREATS from copy after 16072 of 16384 bytes
+                     unlocks {banks}
+                     pc 2 -> 1, src 0x0000 -> 0x3ec8, dst 0x4000 -> 0x7ec8, cnt 16384 -> 312
+      2010  mover  is stopped at pc=1 src=0x3ec8 dst=0x7ec8 cnt=312 acc=0
+    * resume nap
+      2010  nap    resumes at pc=1
+    * run
+      2011  nap    calls sleep cnt=7001
+      9011  nap    returns from sleep
+      9012  nap    halts at pc=2
+      9012  no task is running
 
-        """,
-    }
-  })
+    """)
 }
 
-test "nothing runs if the script has a mistake or can't be read" with scenarios {
-  with_script("run\nstop \u{1b}bob", () => {
-    expect run_command("in") == CommandResult {
-      exit_code: 1,
-      stderr: "cleanstop: line 2: there's no task named '\\x1bbob'\n",
-    }
+test "nothing runs if the script has a mistake" with scenarios {
+  expect_mistake("run\nstop \u{1b}bob", `line 2: there's no task named '\x1bbob'`)
+}
 
+test "a script that can't be read, or a wrong command line, gives the exit code 2" with scenarios {
+  with_script("", () => {
     expect run_command("x")
       == CommandResult { exit_code: 2, stderr: "cleanstop: \"x\": no such file or folder\n" }
     expect run_command("").exit_code == 2
@@ -128,23 +154,19 @@ test "nothing runs if the script has a mistake or can't be read" with scenarios 
 }
 
 test "a script that isn't UTF-8 has a mistake on the line with the byte" with scenarios {
-  with_script("", () => {
-    write_file("in", concat(["task a\nend\n; Jos", [u8(0xe9)], "\nrun\n"]))
-    expect run_command("in")
-      == CommandResult { exit_code: 1, stderr: "cleanstop: line 3: the line isn't UTF-8\n" }
-  })
+  source = concat(["task a\nend\n; Jos", [u8(0xe9)], "\nrun\n"])
+  expect_mistake(source, "line 3: the line isn't UTF-8")
 }
 
 test "the console goes on from the script, and past a mistake" with scenarios {
-  with_script("task a\nset cnt=9\nsleep\nend\nrun 1", () => {
-    shown = "* run 1\n* stop a\n     1  a  is stopped at pc=1 src=0x0000 dst=0x0000 cnt=9 acc=0\n"
-    expect run_command("in --console", input: "\n; hm\nstop a") == CommandResult { stdout: shown }
-    expect run_command("in --console", input: "stop b\nstop a\n") == CommandResult {
-      exit_code: 1,
-      stdout: shown,
-      stderr: "cleanstop: there's no task named 'b'\n",
-    }
+  source = "task a\nset cnt=9\nsleep\nend\nrun 1"
+  shown = "* run 1\n* stop a\n     1  a  is stopped at pc=1 src=0x0000 dst=0x0000 cnt=9 acc=0\n"
+  expect_console(source, "\n; hm\nstop a", shown)
+  expect_console(source, "stop b\nstop a\n", shown, mistakes: ["there's no task named 'b'"])
+}
 
+test "without --console, input is ignored" with scenarios {
+  with_script("task a\nset cnt=9\nsleep\nend\nrun 1", () => {
     expect run_command("in", input: "stop a") == CommandResult { stdout: "* run 1\n" }
   })
 }
@@ -152,34 +174,30 @@ test "the console goes on from the script, and past a mistake" with scenarios {
 test "a script from an old editor, whose lines end in CR, runs" with scenarios {
   source = "; from an old editor\rtext m 0x1000 \"HI\\x0d\\n\"\rtask a ; the typist\r"
     + "  set src=m cnt=#m\r  print\rend\rrun 2\rstop a\rresume a\rrun\rpaper\r"
-  with_script(source, () => {
-    expect run_command("in") == CommandResult {
-      stdout: """
-        * run 2
-             2  a  calls print src=0x1000 cnt=4
-             2  a  locks tty, bank 1
-        * stop a
-             2  a  RETREATS from print after 1 of 4 bytes
-                     typed "H"
-                     unlocks tty, bank 1
-                     pc 2 -> 1, src 0x1000 -> 0x1001, cnt 4 -> 3
-             2  a  is stopped at pc=1 src=0x1001 dst=0x0000 cnt=3 acc=0
-        * resume a
-             2  a  resumes at pc=1
-        * run
-             3  a  calls print src=0x1001 cnt=3
-             3  a  locks tty, bank 1
-             5  a  returns from print
-                     typed "I\\x0d\\n"
-                     unlocks tty, bank 1
-             6  a  halts at pc=2
-             6  no task is running
-        * paper
-                | HI\\x0d
+  expect_transcript(source, """
+    * run 2
+         2  a  calls print src=0x1000 cnt=4
+         2  a  locks tty, bank 1
+    * stop a
+         2  a  RETREATS from print after 1 of 4 bytes
+                 typed "H"
+                 unlocks tty, bank 1
+                 pc 2 -> 1, src 0x1000 -> 0x1001, cnt 4 -> 3
+         2  a  is stopped at pc=1 src=0x1001 dst=0x0000 cnt=3 acc=0
+    * resume a
+         2  a  resumes at pc=1
+    * run
+         3  a  calls print src=0x1001 cnt=3
+         3  a  locks tty, bank 1
+         5  a  returns from print
+                 typed "I\\x0d\\n"
+                 unlocks tty, bank 1
+         6  a  halts at pc=2
+         6  no task is running
+    * paper
+            | HI\\x0d
 
-        """,
-    }
-  })
+    """)
 }
 
 test "a CR ends a line in a mistake's line number, and inside a string" with scenarios {
@@ -191,43 +209,27 @@ test "a CR ends a line in a mistake's line number, and inside a string" with sce
     ("text m 0x1000 \"A\rB\"\ndump m 3\n", "line 1: the string has no closing quote"),
     ("; José\rtask a\r\nend\n; Zoë\r\rstop b\n", "line 6: there's no task named 'b'"),
   )
-  with_script(source, () => {
-    expect run_command("in") == CommandResult { exit_code: 1, stderr: "cleanstop: {message}\n" }
-  })
+  expect_mistake(source, message)
 }
 
-const ticking_clock = """
-  text m 0x1000 "TICK\\n"
-  task clock
-  top: set src=m cnt=#m
-    print
-    jump top
-  end
-
-  """
-
 test "commands that are piped to the console may end in CR" with scenarios {
-  with_script(ticking_clock, () => {
-    input = "; typed earlier\rrun 3\rlocks ; who has it?\r\nstop clock\npaper\r"
-    expect run_command("in --console", input: input) == CommandResult {
-      stdout: """
-        * run 3
-             2  clock  calls print src=0x1000 cnt=5
-             2  clock  locks tty, bank 1
-        * locks
-             3  clock  holds tty, bank 1
-        * stop clock
-             3  clock  RETREATS from print after 2 of 5 bytes
-                         typed "TI"
-                         unlocks tty, bank 1
-                         pc 2 -> 1, src 0x1000 -> 0x1002, cnt 5 -> 3
-             3  clock  is stopped at pc=1 src=0x1002 dst=0x0000 cnt=3 acc=0
-        * paper
-                | TI
+  input = "; typed earlier\rrun 3\rlocks ; who has it?\r\nstop clock\npaper\r"
+  expect_console(ticking_clock, input, """
+    * run 3
+         2  clock  calls print src=0x1000 cnt=5
+         2  clock  locks tty, bank 1
+    * locks
+         3  clock  holds tty, bank 1
+    * stop clock
+         3  clock  RETREATS from print after 2 of 5 bytes
+                     typed "TI"
+                     unlocks tty, bank 1
+                     pc 2 -> 1, src 0x1000 -> 0x1002, cnt 5 -> 3
+         3  clock  is stopped at pc=1 src=0x1002 dst=0x0000 cnt=3 acc=0
+    * paper
+            | TI
 
-        """,
-    }
-  })
+    """)
 }
 
 table Ending | text: Str {
@@ -294,13 +296,10 @@ test "the first line that isn't UTF-8 is named, wherever it is and however lines
   rest = after.flat_map(sample => ["\n", sample.text]).join("") + each("", "\n@\n")
   source = with_endings(start + each("@", "; é@é", `type "@"`) + rest, endings)
   bytes = codec.from_hex(bad.hex) else panic("the table is in hex")
-  with_script("", () => {
-    write_file("in", source.trim_end().bytes.replace("@", bytes))
-    expect run_command("in") == CommandResult {
-      exit_code: 1,
-      stderr: "cleanstop: line {start.count("\n") + 1}: the line isn't UTF-8\n",
-    }
-  })
+  expect_mistake(
+    source.trim_end().bytes.replace("@", bytes),
+    "line {start.count("\n") + 1}: the line isn't UTF-8",
+  )
 }
 
 test "the console answers each line at once, however it ends and is split between reads" (
@@ -341,7 +340,7 @@ test "at a terminal, the console prompts and doesn't repeat the command" with sc
     process.type_text("locks\n")
     expect becomes_true(1s, () => process.terminal_output().ends_with("free\r\n* "))
 
-    // The simulated terminal doesn't echo keys, so this is just what the program wrote.
+    // The simulated terminal doesn't show keys, so this is just what the program wrote.
     expect process.terminal_output() == "*      0  every lock is free\r\n* "
     process.close_input()  // A real terminal does this for Ctrl-D.
     expect process.wait_for_exit(1s) == 0
@@ -380,7 +379,7 @@ test "Ctrl-C ends a run in the script, and only that run" with scenarios {
     clock = syntax.parse_number(shown[2].cut(' ').0)
     expect shown == [
       "* run",
-      "",  // A real terminal has echoed ^C here.
+      "",  // A real terminal has shown ^C here.
       "{clock}  run is interrupted",
       "* run 500",
       "* locks",
@@ -441,12 +440,6 @@ test "a damaged script is refused or runs, and never panics" (position: u8, new_
   for order in parsed.orders {
     session.obey(order.command, _ => {})
   }
-}
-
-fn expect_transcript(source: Str, transcript: Str) {
-  with_script(source, () => {
-    expect run_command("in") == CommandResult { stdout: transcript }
-  })
 }
 
 test "a name that's typed in two parts is read, measured and printed" with scenarios {
@@ -872,31 +865,26 @@ test "at the console, type takes any bytes, and only in a string" with scenarios
     paper
 
     """
-  with_script(source, () => {
-    expect run_command("in --console", input: input) == CommandResult {
-      exit_code: 1,
-      stdout: """
-        * keys
-             0  unread keys ""
-        * type ""
-        * type "A; \\"\\xc3\\xa9\\x0d\\nB"
-        * run
-             2  a  calls read dst=0x1000 cnt=9
-             2  a  locks keyboard, bank 1
-             9  a  returns from read
-                     got "A; \\"\\xc3\\xa9\\x0d\\n"
-                     unlocks keyboard, bank 1
-            10  a  halts at pc=2
-            10  no task is running
-        * keys
-            10  unread keys "B"
-        * paper
-            10  the paper is blank
+  transcript = """
+    * keys
+         0  unread keys ""
+    * type ""
+    * type "A; \\"\\xc3\\xa9\\x0d\\nB"
+    * run
+         2  a  calls read dst=0x1000 cnt=9
+         2  a  locks keyboard, bank 1
+         9  a  returns from read
+                 got "A; \\"\\xc3\\xa9\\x0d\\n"
+                 unlocks keyboard, bank 1
+        10  a  halts at pc=2
+        10  no task is running
+    * keys
+        10  unread keys "B"
+    * paper
+        10  the paper is blank
 
-        """,
-      stderr: "cleanstop: expected type \"STRING\"\n",
-    }
-  })
+    """
+  expect_console(source, input, transcript, mistakes: [`expected type "STRING"`])
 }
 
 test "a type with more than its string is a mistake" with scenarios {
@@ -909,10 +897,7 @@ test "a type with more than its string is a mistake" with scenarios {
     run
 
     """
-  with_script(source, () => {
-    expect run_command("in")
-      == CommandResult { exit_code: 1, stderr: "cleanstop: line 5: expected type \"STRING\"\n" }
-  })
+  expect_mistake(source, `line 5: expected type "STRING"`)
 }
 
 test "an echoed answer follows its question on the paper" with scenarios {
@@ -1080,53 +1065,49 @@ test "at the console, the switch is changed while a reader waits for keys" with 
     dump 0x2000 6
 
     """
-  with_script(source, () => {
-    expect run_command("in --console", input: input) == CommandResult {
-      stdout: """
-        * type "AB"
-        * run
-             2  ann  calls read dst=0x2000 cnt=20
-             2  ann  locks keyboard, bank 2
-             4  ann  RETREATS from read after 2 of 20 bytes
-                       got "AB"
-                       unlocks keyboard, bank 2
-                       pc 2 -> 1, dst 0x2000 -> 0x2002, cnt 20 -> 18
-             4  ann  waits for keys at pc=1 src=0x0000 dst=0x2002 cnt=18 acc=0
-             4  every running task is waiting for keys
-        * echo on
-        * locks
-             4  every lock is free
-             4  ann  is waiting for keys
-        * paper
-             4  the paper is blank
-        * type "C\\x07"
-        * run
-             5  ann  calls read dst=0x2002 cnt=18
-             5  ann  locks tty, keyboard, bank 2
-             7  ann  RETREATS from read after 2 of 18 bytes
-                       got "C\\x07"
-                       unlocks tty, keyboard, bank 2
-                       pc 2 -> 1, dst 0x2002 -> 0x2004, cnt 18 -> 16
-             7  ann  waits for keys at pc=1 src=0x0000 dst=0x2004 cnt=16 acc=0
-             7  every running task is waiting for keys
-        * echo off
-        * type "D\\n"
-        * run
-             8  ann  calls read dst=0x2004 cnt=16
-             8  ann  locks keyboard, bank 2
-             9  ann  returns from read
-                       got "D\\n"
-                       unlocks keyboard, bank 2
-            10  ann  halts at pc=2
-            10  no task is running
-        * paper
-                | C\\x07
-        * dump 0x2000 6
-                0x2000  41 42 43 07 44 0a                                ABC.D.
+  expect_console(source, input, """
+    * type "AB"
+    * run
+         2  ann  calls read dst=0x2000 cnt=20
+         2  ann  locks keyboard, bank 2
+         4  ann  RETREATS from read after 2 of 20 bytes
+                   got "AB"
+                   unlocks keyboard, bank 2
+                   pc 2 -> 1, dst 0x2000 -> 0x2002, cnt 20 -> 18
+         4  ann  waits for keys at pc=1 src=0x0000 dst=0x2002 cnt=18 acc=0
+         4  every running task is waiting for keys
+    * echo on
+    * locks
+         4  every lock is free
+         4  ann  is waiting for keys
+    * paper
+         4  the paper is blank
+    * type "C\\x07"
+    * run
+         5  ann  calls read dst=0x2002 cnt=18
+         5  ann  locks tty, keyboard, bank 2
+         7  ann  RETREATS from read after 2 of 18 bytes
+                   got "C\\x07"
+                   unlocks tty, keyboard, bank 2
+                   pc 2 -> 1, dst 0x2002 -> 0x2004, cnt 18 -> 16
+         7  ann  waits for keys at pc=1 src=0x0000 dst=0x2004 cnt=16 acc=0
+         7  every running task is waiting for keys
+    * echo off
+    * type "D\\n"
+    * run
+         8  ann  calls read dst=0x2004 cnt=16
+         8  ann  locks keyboard, bank 2
+         9  ann  returns from read
+                   got "D\\n"
+                   unlocks keyboard, bank 2
+        10  ann  halts at pc=2
+        10  no task is running
+    * paper
+            | C\\x07
+    * dump 0x2000 6
+            0x2000  41 42 43 07 44 0a                                ABC.D.
 
-        """,
-    }
-  })
+    """)
 }
 
 test "a read that echoes waits for a print" with scenarios {
@@ -1212,213 +1193,194 @@ test "echo, on and off may be names in a script that echoes" with scenarios {
 }
 
 test "an echo without on or off is a mistake" with scenarios {
-  with_script(each("keys\necho\n", "keys\necho yes\n"), () => {
-    expect run_command("in")
-      == CommandResult { exit_code: 1, stderr: "cleanstop: line 2: expected echo on or echo off\n" }
-  })
+  source = each("keys\necho\n", "keys\necho yes\n")
+  expect_mistake(source, "line 2: expected echo on or echo off")
 }
 
 test "the console goes on from a script of many short commands" with scenarios {
-  source = """
-    text m 0x1000 "TICK\\n"
-    task a
-      set src=m cnt=#m
-      print
-      jump 0
-    end
-
-    """
-  with_script(source + "run 1\nshow a\n".repeat(4), () => {
-    expect run_command("in --console", input: "locks\nrun 3\npaper\n") == CommandResult {
-      stdout: """
-        * run 1
-        * show a
-             1  a  has pc=1 src=0x1000 dst=0x0000 cnt=5 acc=0
-             1  a  resumes at pc=1
-        * run 1
-             2  a  calls print src=0x1000 cnt=5
-             2  a  locks tty, bank 1
-        * show a
-             2  a  RETREATS from print after 1 of 5 bytes
+  source = ticking_clock + "run 1\nshow clock\n".repeat(4)
+  input = "locks\nrun 3\npaper\n"
+  expect_console(source, input, """
+    * run 1
+    * show clock
+         1  clock  has pc=1 src=0x1000 dst=0x0000 cnt=5 acc=0
+         1  clock  resumes at pc=1
+    * run 1
+         2  clock  calls print src=0x1000 cnt=5
+         2  clock  locks tty, bank 1
+    * show clock
+         2  clock  RETREATS from print after 1 of 5 bytes
                      typed "T"
                      unlocks tty, bank 1
                      pc 2 -> 1, src 0x1000 -> 0x1001, cnt 5 -> 4
-             2  a  has pc=1 src=0x1001 dst=0x0000 cnt=4 acc=0
-             2  a  resumes at pc=1
-        * run 1
-             3  a  calls print src=0x1001 cnt=4
-             3  a  locks tty, bank 1
-        * show a
-             3  a  RETREATS from print after 1 of 4 bytes
+         2  clock  has pc=1 src=0x1001 dst=0x0000 cnt=4 acc=0
+         2  clock  resumes at pc=1
+    * run 1
+         3  clock  calls print src=0x1001 cnt=4
+         3  clock  locks tty, bank 1
+    * show clock
+         3  clock  RETREATS from print after 1 of 4 bytes
                      typed "I"
                      unlocks tty, bank 1
                      pc 2 -> 1, src 0x1001 -> 0x1002, cnt 4 -> 3
-             3  a  has pc=1 src=0x1002 dst=0x0000 cnt=3 acc=0
-             3  a  resumes at pc=1
-        * run 1
-             4  a  calls print src=0x1002 cnt=3
-             4  a  locks tty, bank 1
-        * show a
-             4  a  RETREATS from print after 1 of 3 bytes
+         3  clock  has pc=1 src=0x1002 dst=0x0000 cnt=3 acc=0
+         3  clock  resumes at pc=1
+    * run 1
+         4  clock  calls print src=0x1002 cnt=3
+         4  clock  locks tty, bank 1
+    * show clock
+         4  clock  RETREATS from print after 1 of 3 bytes
                      typed "C"
                      unlocks tty, bank 1
                      pc 2 -> 1, src 0x1002 -> 0x1003, cnt 3 -> 2
-             4  a  has pc=1 src=0x1003 dst=0x0000 cnt=2 acc=0
-             4  a  resumes at pc=1
-        * locks
-             4  every lock is free
-        * run 3
-             5  a  calls print src=0x1003 cnt=2
-             5  a  locks tty, bank 1
-             6  a  returns from print
+         4  clock  has pc=1 src=0x1003 dst=0x0000 cnt=2 acc=0
+         4  clock  resumes at pc=1
+    * locks
+         4  every lock is free
+    * run 3
+         5  clock  calls print src=0x1003 cnt=2
+         5  clock  locks tty, bank 1
+         6  clock  returns from print
                      typed "K\\n"
                      unlocks tty, bank 1
-        * paper
-                | TICK
+    * paper
+            | TICK
 
-        """,
-    }
-  })
+    """)
 }
 
 test "a script may have any UTF-8, and an escape gives any byte" with scenarios {
-  expect_transcript(
-    """
-      ; José wrote this
-      text m 0x1000 "José \\"\\xe9\\"\\n"
-      task a
-        set src=m cnt=#m
-        print
-      end
-      run
-      paper
-      dump m #m
+  source = """
+    ; José wrote this
+    text m 0x1000 "José \\"\\xe9\\"\\n"
+    task a
+      set src=m cnt=#m
+      print
+    end
+    run
+    paper
+    dump m #m
 
-      """,
     """
-      * run
-           2  a  calls print src=0x1000 cnt=10
-           2  a  locks tty, bank 1
-          11  a  returns from print
-                   typed "Jos\\xc3\\xa9 \\"\\xe9\\"\\n"
-                   unlocks tty, bank 1
-          12  a  halts at pc=2
-          12  no task is running
-      * paper
-              | Jos\\xc3\\xa9 \\"\\xe9\\"
-      * dump m #m
-              0x1000  4a 6f 73 c3 a9 20 22 e9 22 0a                    Jos.. ".".
+  expect_transcript(source, """
+    * run
+         2  a  calls print src=0x1000 cnt=10
+         2  a  locks tty, bank 1
+        11  a  returns from print
+                 typed "Jos\\xc3\\xa9 \\"\\xe9\\"\\n"
+                 unlocks tty, bank 1
+        12  a  halts at pc=2
+        12  no task is running
+    * paper
+            | Jos\\xc3\\xa9 \\"\\xe9\\"
+    * dump m #m
+            0x1000  4a 6f 73 c3 a9 20 22 e9 22 0a                    Jos.. ".".
 
-      """,
-  )
+    """)
 }
 
 test "turning echo on can let another reader have the rest of a line" with scenarios {
-  expect_transcript(
-    """
-      task a
-        set acc=1
-        set dst=0x1000 cnt=20
-        read
-      end
-      task b
-        set dst=0x2000 cnt=20
-        read
-      end
-      type "SECRET\\n"
-      run 4
-      echo on
-      run
-      paper
+  source = """
+    task a
+      set acc=1
+      set dst=0x1000 cnt=20
+      read
+    end
+    task b
+      set dst=0x2000 cnt=20
+      read
+    end
+    type "SECRET\\n"
+    run 4
+    echo on
+    run
+    paper
 
-      """,
     """
-      * type "SECRET\\n"
-      * run 4
-           2  b  calls read dst=0x2000 cnt=20
-           2  b  locks keyboard, bank 2
-           3  a  calls read dst=0x1000 cnt=20
-           3  a  waits for keyboard, which b holds
-      * echo on
-      * run
-           5  a  RETREATS from read after 0 of 20 bytes
-                   pc 3 -> 2
-           5  a  calls read dst=0x1000 cnt=20
-           5  a  waits for keyboard, which b holds
-           5  b  RETREATS from read after 3 of 20 bytes
-                   got "SEC"
-                   unlocks keyboard, bank 2
-                   pc 2 -> 1, dst 0x2000 -> 0x2003, cnt 20 -> 17
-           5  b  calls read dst=0x2003 cnt=17
-           5  b  waits for tty, which a holds
-           6  a  locks tty, keyboard, bank 1
-           9  a  returns from read
-                   got "RET\\n"
-                   unlocks tty, keyboard, bank 1
-           9  b  RETREATS from read after 0 of 17 bytes
-                   pc 2 -> 1
-           9  b  waits for keys at pc=1 src=0x0000 dst=0x2003 cnt=17 acc=0
-          10  a  halts at pc=3
-          10  every running task is waiting for keys
-      * paper
-              | RET
+  expect_transcript(source, """
+    * type "SECRET\\n"
+    * run 4
+         2  b  calls read dst=0x2000 cnt=20
+         2  b  locks keyboard, bank 2
+         3  a  calls read dst=0x1000 cnt=20
+         3  a  waits for keyboard, which b holds
+    * echo on
+    * run
+         5  a  RETREATS from read after 0 of 20 bytes
+                 pc 3 -> 2
+         5  a  calls read dst=0x1000 cnt=20
+         5  a  waits for keyboard, which b holds
+         5  b  RETREATS from read after 3 of 20 bytes
+                 got "SEC"
+                 unlocks keyboard, bank 2
+                 pc 2 -> 1, dst 0x2000 -> 0x2003, cnt 20 -> 17
+         5  b  calls read dst=0x2003 cnt=17
+         5  b  waits for tty, which a holds
+         6  a  locks tty, keyboard, bank 1
+         9  a  returns from read
+                 got "RET\\n"
+                 unlocks tty, keyboard, bank 1
+         9  b  RETREATS from read after 0 of 17 bytes
+                 pc 2 -> 1
+         9  b  waits for keys at pc=1 src=0x0000 dst=0x2003 cnt=17 acc=0
+        10  a  halts at pc=3
+        10  every running task is waiting for keys
+    * paper
+            | RET
 
-      """,
-  )
+    """)
 }
 
 test "a reader keeps its line as echo is turned off, if it gets the keyboard back first"
     with scenarios {
-  expect_transcript(
-    """
-      task a
-        set acc=1
-        set dst=0x1000 cnt=20
-        read
-      end
-      task b
-        set dst=0x2000 cnt=20
-        read
-      end
-      echo on
-      type "SECRET\\n"
-      run 4
-      echo off
-      run
-      paper
+  source = """
+    task a
+      set acc=1
+      set dst=0x1000 cnt=20
+      read
+    end
+    task b
+      set dst=0x2000 cnt=20
+      read
+    end
+    echo on
+    type "SECRET\\n"
+    run 4
+    echo off
+    run
+    paper
 
-      """,
     """
-      * echo on
-      * type "SECRET\\n"
-      * run 4
-           2  b  calls read dst=0x2000 cnt=20
-           2  b  locks tty, keyboard, bank 2
-           3  a  calls read dst=0x1000 cnt=20
-           3  a  waits for tty, which b holds
-      * echo off
-      * run
-           5  a  RETREATS from read after 0 of 20 bytes
-                   pc 3 -> 2
-           5  a  calls read dst=0x1000 cnt=20
-           5  a  waits for keyboard, which b holds
-           5  b  RETREATS from read after 3 of 20 bytes
-                   got "SEC"
-                   unlocks tty, keyboard, bank 2
-                   pc 2 -> 1, dst 0x2000 -> 0x2003, cnt 20 -> 17
-           5  b  calls read dst=0x2003 cnt=17
-           5  b  locks keyboard, bank 2
-           8  b  returns from read
-                   got "RET\\n"
-                   unlocks keyboard, bank 2
-           9  a  RETREATS from read after 0 of 20 bytes
-                   pc 3 -> 2
-           9  a  waits for keys at pc=2 src=0x0000 dst=0x1000 cnt=20 acc=1
-           9  b  halts at pc=2
-           9  every running task is waiting for keys
-      * paper
-              | SEC
+  expect_transcript(source, """
+    * echo on
+    * type "SECRET\\n"
+    * run 4
+         2  b  calls read dst=0x2000 cnt=20
+         2  b  locks tty, keyboard, bank 2
+         3  a  calls read dst=0x1000 cnt=20
+         3  a  waits for tty, which b holds
+    * echo off
+    * run
+         5  a  RETREATS from read after 0 of 20 bytes
+                 pc 3 -> 2
+         5  a  calls read dst=0x1000 cnt=20
+         5  a  waits for keyboard, which b holds
+         5  b  RETREATS from read after 3 of 20 bytes
+                 got "SEC"
+                 unlocks tty, keyboard, bank 2
+                 pc 2 -> 1, dst 0x2000 -> 0x2003, cnt 20 -> 17
+         5  b  calls read dst=0x2003 cnt=17
+         5  b  locks keyboard, bank 2
+         8  b  returns from read
+                 got "RET\\n"
+                 unlocks keyboard, bank 2
+         9  a  RETREATS from read after 0 of 20 bytes
+                 pc 3 -> 2
+         9  a  waits for keys at pc=2 src=0x0000 dst=0x1000 cnt=20 acc=1
+         9  b  halts at pc=2
+         9  every running task is waiting for keys
+    * paper
+            | SEC
 
-      """,
-  )
+    """)
 }

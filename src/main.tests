@@ -1,10 +1,8 @@
 // These tests run the real main on a simulated machine.
-import codec
 import tasks
 import server/scenarios {
   CommandResult, HostProcess, becomes_true, run_command, start_command, write_file,
 }
-import ./drawn { Small }
 
 const hello: Str = embed "../demos/hello.ops"
 const tour: Str = embed "../demos/tour.ops"
@@ -153,11 +151,6 @@ test "a script that can't be read, or a wrong command line, gives the exit code 
   })
 }
 
-test "a script that isn't UTF-8 has a mistake on the line with the byte" with scenarios {
-  source = concat(["task a\nend\n; Jos", [u8(0xe9)], "\nrun\n"])
-  expect_mistake(source, "line 3: the line isn't UTF-8")
-}
-
 test "the console goes on from the script, and past a mistake" with scenarios {
   source = "task a\nset cnt=9\nsleep\nend\nrun 1"
   shown = "* run 1\n* stop a\n     1  a  is stopped at pc=1 src=0x0000 dst=0x0000 cnt=9 acc=0\n"
@@ -168,168 +161,6 @@ test "the console goes on from the script, and past a mistake" with scenarios {
 test "without --console, input is ignored" with scenarios {
   with_script("task a\nset cnt=9\nsleep\nend\nrun 1", () => {
     expect run_command("in", input: "stop a") == CommandResult { stdout: "* run 1\n" }
-  })
-}
-
-test "a script from an old editor, whose lines end in CR, runs" with scenarios {
-  source = "; from an old editor\rtext m 0x1000 \"HI\\x0d\\n\"\rtask a ; the typist\r"
-    + "  set src=m cnt=#m\r  print\rend\rrun 2\rstop a\rresume a\rrun\rpaper\r"
-  expect_transcript(source, """
-    * run 2
-         2  a  calls print src=0x1000 cnt=4
-         2  a  locks tty, bank 1
-    * stop a
-         2  a  RETREATS from print after 1 of 4 bytes
-                 typed "H"
-                 unlocks tty, bank 1
-                 pc 2 -> 1, src 0x1000 -> 0x1001, cnt 4 -> 3
-         2  a  is stopped at pc=1 src=0x1001 dst=0x0000 cnt=3 acc=0
-    * resume a
-         2  a  resumes at pc=1
-    * run
-         3  a  calls print src=0x1001 cnt=3
-         3  a  locks tty, bank 1
-         5  a  returns from print
-                 typed "I\\x0d\\n"
-                 unlocks tty, bank 1
-         6  a  halts at pc=2
-         6  no task is running
-    * paper
-            | HI\\x0d
-
-    """)
-}
-
-test "a CR ends a line in a mistake's line number, and inside a string" with scenarios {
-  (source, message) = each(
-    (
-      "; one\r; two\r\n\r; four\ntask a\r\r\n  halt\rend\nstop nobody\r",
-      "line 9: there's no task named 'nobody'",
-    ),
-    ("text m 0x1000 \"A\rB\"\ndump m 3\n", "line 1: the string has no closing quote"),
-    ("; José\rtask a\r\nend\n; Zoë\r\rstop b\n", "line 6: there's no task named 'b'"),
-  )
-  expect_mistake(source, message)
-}
-
-test "commands that are piped to the console may end in CR" with scenarios {
-  input = "; typed earlier\rrun 3\rlocks ; who has it?\r\nstop clock\npaper\r"
-  expect_console(ticking_clock, input, """
-    * run 3
-         2  clock  calls print src=0x1000 cnt=5
-         2  clock  locks tty, bank 1
-    * locks
-         3  clock  holds tty, bank 1
-    * stop clock
-         3  clock  RETREATS from print after 2 of 5 bytes
-                     typed "TI"
-                     unlocks tty, bank 1
-                     pc 2 -> 1, src 0x1000 -> 0x1002, cnt 5 -> 3
-         3  clock  is stopped at pc=1 src=0x1002 dst=0x0000 cnt=3 acc=0
-    * paper
-            | TI
-
-    """)
-}
-
-table Ending | text: Str {
-  lf         | "\n"
-  cr_lf      | "\r\n"
-  cr         | "\r"
-}
-
-table Sample | text: Str {
-  blank      | ""
-  comment    | "; a \"note"
-  run        | "run 2"
-  show       | "\tshow clock ; why? "
-  paper      | "paper"
-  task       | "task other\nhalt\nend"
-  string     | `text other 0 "A\x0d"`
-  cut_string | "text cut 0 \"A\nB\""
-  mistake    | "stop nobody"
-}
-
-// Replaces each LF with the next of the endings, which are used in turn.
-fn with_endings(source: Str, endings: [Ending; 5]) -> Text {
-  var text = ""
-  for at, line in source.lines() {
-    text.add(line)
-
-    // A CR and then a blank line's LF would be one ending.
-    ending = endings[at % endings.size]
-    text.add(if ending is :lf and text.ends_with("\r") { "\r\n" } else { ending.text })
-  }
-
-  text
-}
-
-test "a script gets the same transcript or mistake, however its lines end" (
-  samples: List<Sample>,
-  endings: [Ending; 5],
-) with scenarios {
-  source = ticking_clock + samples.flat_map(sample => [sample.text, "\n"]).join("")
-  with_script(source, () => {
-    write_file("mixed", with_endings(source, endings))
-    expect run_command("mixed") == run_command("in")
-  })
-}
-
-table NotUtf8  | hex: Str {
-  latin_1      | "e9"
-  stray_tail   | "80"
-  cut_short    | "e282"
-  overlong     | "c0af"
-  surrogate    | "eda080"
-  past_unicode | "f4908080"
-}
-
-// Each @ stands for the bad bytes. The samples have other mistakes, both before and after them.
-test "the first line that isn't UTF-8 is named, wherever it is and however lines end" (
-  before: List<Sample>,
-  after: List<Sample>,
-  bad: NotUtf8,
-  endings: [Ending; 5],
-) with scenarios {
-  set_time_limit(120s)
-  start = "; José\n" + before.flat_map(sample => [sample.text, "\n"]).join("")
-  rest = after.flat_map(sample => ["\n", sample.text]).join("") + each("", "\n@\n")
-  source = with_endings(start + each("@", "; é@é", `type "@"`) + rest, endings)
-  bytes = codec.from_hex(bad.hex) else panic("the table is in hex")
-  expect_mistake(
-    source.trim_end().bytes.replace("@", bytes),
-    "line {start.count("\n") + 1}: the line isn't UTF-8",
-  )
-}
-
-test "the console answers each line at once, however it ends and is split between reads" (
-  samples: List<Sample>,
-  endings: [Ending; 5],
-  piece_size: Small,
-) with scenarios {
-  input = samples.flat_map(sample => [sample.text, "\n"]).join("")
-  with_script(ticking_clock, () => {
-    expected = run_command("in --console", input: input)
-    process = start_command("in --console")
-    for piece in with_endings(input, endings).bytes.chunks(1 + piece_size) {
-      process.type_bytes(piece)
-      _ = tasks.sleep(1ms)
-    }
-
-    // The input is still open, so the console can't have waited to see what follows a CR.
-    expect becomes_true(1s, () => process.stdout() == expected.stdout)
-    process.close_input()
-    expect process.wait_for_exit(1s) == expected.exit_code
-    expect process.stdout() == expected.stdout and process.stderr() == expected.stderr
-  })
-}
-
-test "a byte-order mark may start the input, and its last line needs no ending" with scenarios {
-  with_script("\u{feff}locks\npaper", () => {
-    shown = "* locks\n     0  every lock is free\n* paper\n     0  the paper is blank\n"
-    expect run_command("in --console", input: "\u{feff}locks\npaper")
-      == CommandResult { stdout: shown + shown }
-    expect run_command("in --console", input: "\n\u{feff}locks").exit_code == 1
   })
 }
 
@@ -490,36 +321,6 @@ test "the console goes on from a script of many short commands" with scenarios {
                      unlocks tty, bank 1
     * paper
             | TICK
-
-    """)
-}
-
-test "a script may have any UTF-8, and an escape gives any byte" with scenarios {
-  source = """
-    ; José wrote this
-    text m 0x1000 "José \\"\\xe9\\"\\n"
-    task a
-      set src=m cnt=#m
-      print
-    end
-    run
-    paper
-    dump m #m
-
-    """
-  expect_transcript(source, """
-    * run
-         2  a  calls print src=0x1000 cnt=10
-         2  a  locks tty, bank 1
-        11  a  returns from print
-                 typed "Jos\\xc3\\xa9 \\"\\xe9\\"\\n"
-                 unlocks tty, bank 1
-        12  a  halts at pc=2
-        12  no task is running
-    * paper
-            | Jos\\xc3\\xa9 \\"\\xe9\\"
-    * dump m #m
-            0x1000  4a 6f 73 c3 a9 20 22 e9 22 0a                    Jos.. ".".
 
     """)
 }

@@ -80,3 +80,19 @@ test "at a terminal, the console prompts and doesn't repeat the command" with sc
     expect process.wait_for_exit(1s) == 0
   })
 }
+
+test "the console reports each mistake, and obeys the commands around them" with scenarios {
+  source = "\u{feff}task a\n  halt\nend\n"
+  input = "\u{feff}show a\nset a cnt=1 cnt=2\ndump 0x7fff 2\nrun\n"
+  transcript = """
+    * show a
+         0  a  has pc=0 src=0x0000 dst=0x0000 cnt=0 acc=0
+         0  a  resumes at pc=0
+    * run
+         1  a  halts at pc=0
+         1  no task is running
+
+    """
+  mistakes = ["cnt is set twice", "the dump runs off the end of memory"]
+  expect_console(source, input, transcript, mistakes)
+}

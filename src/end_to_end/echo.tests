@@ -404,3 +404,45 @@ test "an echo without on or off is a mistake" with scenarios {
   source = each("keys\necho\n", "keys\necho yes\n")
   expect_mistake(source, "line 2: expected echo on or echo off")
 }
+
+test "a read retreats only for lack of keys if the switch is put back, or changes too late"
+    with scenarios {
+  source = """
+    task a
+      set dst=0x1000 cnt=9
+      read
+    end
+    type "ABC"
+    run 2
+    echo on
+    echo off
+    run 2
+    locks
+    echo on
+    run
+    paper
+
+    """
+  expect_transcript(source, """
+    * type "ABC"
+    * run 2
+         2  a  calls read dst=0x1000 cnt=9
+         2  a  locks keyboard, bank 1
+    * echo on
+    * echo off
+    * run 2
+    * locks
+         4  a  holds keyboard, bank 1
+    * echo on
+    * run
+         5  a  RETREATS from read after 3 of 9 bytes
+                 got "ABC"
+                 unlocks keyboard, bank 1
+                 pc 2 -> 1, dst 0x1000 -> 0x1003, cnt 9 -> 6
+         5  a  waits for keys at pc=1 src=0x0000 dst=0x1003 cnt=6 acc=0
+         5  every running task is waiting for keys
+    * paper
+         5  the paper is blank
+
+    """)
+}

@@ -1,5 +1,18 @@
-// The pieces that generated programs and commands are made of.
-import ./machine { Changes, Instruction, Service }
+// What the tests' memory, programs and commands are made of.
+import ./machine { Changes, Instruction, Memory, Program, Service }
+
+// The pattern repeats every 251 bytes, which is the largest prime that a byte can hold. So it never
+// lines up with a copy's 8 bytes, a bank or two of the places below, and a byte that's taken from
+// the wrong address shows.
+pub fn patterned_memory() -> Memory {
+  var memory: Memory = [0; 32768]
+  for address in 0..memory.size { memory[address] = u8(address % 251) }
+  memory
+}
+
+pub fn one_call(service: Service, src: u16, dst: u16, cnt: u16) -> Program {
+  [:set(Changes { src, dst, cnt }), :call(service)]
+}
 
 // These few addresses make blocks overlap, share banks, cross banks and run off the end of memory.
 pub table Place | address: u16 {
@@ -34,11 +47,16 @@ pub type Piece =
   | measure
   | halt
 
-pub fn instructions(piece: Piece) -> List<Instruction> {
+pub fn program_of(pieces: [Piece]) -> Program { Program(pieces.flat_map(instructions)) }
+
+// The same, with a jump back to the top at the end.
+pub fn looping_program_of(pieces: [Piece]) -> Program {
+  Program(program_of(pieces) + [:set(Changes { pc: 0 })])
+}
+
+fn instructions(piece: Piece) -> List<Instruction> {
   match piece {
-    :call(service, src, dst, cnt) => {
-      [:set(Changes { src: src.address, dst: dst.address, cnt }), :call(service)]
-    }
+    :call(service, src, dst, cnt) => one_call(service, src.address, dst.address, cnt)
     :load_acc(acc) => [:set(Changes { acc })]
     :count_down(target) => [:count_down(target)]
     :measure => [:measure]

@@ -1,4 +1,4 @@
-import ./drawn { Count, Press, keys_of }
+import ./drawn { Count, Press, keys_of, one_call }
 import ./machine { memory_size }
 
 const alphabet = "abcdefghijklmnopqrstuvwxyz"
@@ -8,10 +8,6 @@ fn boot(programs: [Program]) -> Kernel {
   var memory: Memory = [0; memory_size]
   memory[..alphabet.size].copy_from(alphabet.bytes)
   Kernel.new(programs, memory)
-}
-
-fn one_call(service: Service, src: u16, dst: u16, cnt: u16) -> Program {
-  [:set(Changes { src, dst, cnt }), :call(service)]
 }
 
 fn Kernel.run_for(edit self, ticks: Int) {

@@ -1,7 +1,7 @@
 // Compares the kernel with the plain machine.
-import ./drawn { Count, Piece, Place, Press, Small, Who, instructions, keys_of }
+import ./drawn { Count, Piece, Place, Press, Small, Who, keys_of, patterned_memory, program_of }
 import ./kernel { Event, Kernel }
-import ./machine { Changes, Memory, Program }
+import ./machine { Changes, Program }
 import ./plain { PlainMachine, PlainTask }
 
 type Step =
@@ -16,8 +16,7 @@ type Step =
 type Pair { real: Kernel, plain: PlainMachine }
 
 fn Pair.new(programs: [Program]) -> Pair {
-  var memory: Memory = [0; 32768]
-  for address in 0..memory.size { memory[address] = u8(address % 251) }
+  memory = patterned_memory()
   tasks = programs.map(program => PlainTask { program })
   Pair { real: Kernel.new(programs, memory), plain: PlainMachine { tasks, memory } }
 }
@@ -62,7 +61,7 @@ test "three tasks and an operator agree with the plain machine" (
   is_echo_on: Bool,
   steps: List<Step>,
 ) {
-  var pair = Pair.new(pieces.map(each_task => Program(each_task.flat_map(instructions))))
+  var pair = Pair.new(pieces.map(each_task => program_of(each_task)))
   pair.set_echo(is_echo_on)
   for step in steps {
     match step {

@@ -1,6 +1,8 @@
 // Runs drawn scripts as the program does, from their text, and compares each command's whole reply
 // with the plain machine's.
-import ./drawn { Count, Piece, Place, Press, Small, Who, instructions, keys_of }
+import ./drawn {
+  Count, Piece, Place, Press, Small, Who, keys_of, looping_program_of, patterned_memory, program_of,
+}
 import ./machine { Changes, Instruction, Program, Service }
 import ./plain { PlainMachine, PlainTask, hex, lock_names, names, spelled }
 import ./script
@@ -30,9 +32,10 @@ fn window(place: Place) -> (Int, Int) { (place.address, min(48, 32768 - place.ad
 fn Rehearsal.new(programs: [Program]) -> Rehearsal {
   tasks = programs.map(program => PlainTask { program })
   var plain = PlainMachine { tasks, memory: [0; 32768] }, source = ""
+  pattern = patterned_memory()
   for place in Place.all {
     (start, size) = window(place)
-    for address in start..start + size { plain.memory[address] = u8(address % 251) }
+    plain.memory[start..start + size].copy_from(pattern[start..start + size])
     source.add("text {place.name} {start} \"{spelled(plain.memory[start..start + size])}\"\n")
   }
 
@@ -231,7 +234,7 @@ test "a drawn script gets the plain machine's transcript" (
   pieces: [List<Piece>; 3],
   steps: List<Step>,
 ) {
-  expect_the_same_replies(pieces.map(each_task => Program(each_task.flat_map(instructions))), steps)
+  expect_the_same_replies(pieces.map(each_task => program_of(each_task)), steps)
 }
 
 // Few of the scripts above have readers that meet. In these, every task ends with a read and starts
@@ -241,10 +244,7 @@ test "drawn readers get the plain machine's transcript" (
   steps: List<(List<Press>, Step)>,
 ) {
   programs = pieces.map(((first, dst, cnt)) => {
-    Program(
-      [first, :call(:read_keys, :bottom, dst, cnt), :measure].flat_map(instructions)
-        + [:set(Changes { pc: 0 })]
-    )
+    looping_program_of([first, :call(:read_keys, :bottom, dst, cnt), :measure])
   })
 
   expect_the_same_replies(programs, steps.flat_map(((presses, step)) => [
@@ -261,7 +261,7 @@ test "drawn readers and printers get the plain machine's transcript as echo is s
 ) {
   programs = calls.map(((dst, room, src, size)) => {
     pieces = [Piece.call(:print_text, src, :bottom, size), :call(:read_keys, :bottom, dst, room)]
-    Program(pieces.flat_map(instructions) + [:set(Changes { pc: 0 })])
+    looping_program_of(pieces)
   })
 
   expect_the_same_replies(programs, steps.flat_map(((presses, is_on, step)) => [
@@ -300,7 +300,7 @@ test "a long run loses and repeats nothing" {
     :call(:print_text, :next_bank, :bottom, 3),
     :call(:sleep, :bottom, :bottom, each(Count(0), 40)),
   ]
-  program = Program(busy.flat_map(instructions) + [:set(Changes { pc: 0 })])
+  program = looping_program_of(busy)
   var rehearsal = Rehearsal.new([program, program, program])
   run(edit rehearsal.plain, 9000)
   rehearsal.add("run 9000")

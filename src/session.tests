@@ -1,5 +1,7 @@
-import ./drawn { Count, Piece, Place, Press, Small, Who, instructions, keys_of }
-import ./machine { Memory, Program }
+import ./drawn {
+  Count, Piece, Place, Press, Small, Who, keys_of, looping_program_of, patterned_memory, program_of,
+}
+import ./machine { Memory }
 import ./plain { lock_names, names }
 import ./script
 import ./syntax
@@ -241,12 +243,8 @@ test "an interrupted run leaves all as a run of the ticks that passed would" (
   presses: List<Press>,
 ) {
   // Each task goes back to its top, so only a halt, a fault or a lack of keys ends the run.
-  programs = pieces.map(each_task => {
-    Program(each_task.flat_map(instructions) + [:set(Changes { pc: 0 })])
-  })
-
-  var memory: Memory = [0; 32768]
-  for address in 0..memory.size { memory[address] = u8(address % 251) }
+  programs = pieces.map(each_task => looping_program_of(each_task))
+  memory = patterned_memory()
   var counted = Session { kernel: Kernel.new(programs, memory), transcript: Transcript.new(names) }
   counted.kernel.type_keys(keys_of(presses))
 
@@ -407,9 +405,8 @@ test "the transcript's retreats tell what was really moved and unlocked" (
   pieces: [List<Piece>; 3],
   steps: List<(List<Press>, Small, Who, Interruption)>,
 ) {
-  var memory: Memory = [0; 32768]
-  for address in 0..memory.size { memory[address] = u8(address % 251) }
-  programs = pieces.map(each_task => Program(each_task.flat_map(instructions)))
+  memory = patterned_memory()
+  programs = pieces.map(each_task => program_of(each_task))
   var session = Session { kernel: Kernel.new(programs, memory), transcript: Transcript.new(names) }
   var auditor = Auditor { memory }, all_keys = List<u8>()
   for (presses, ticks, id, interruption) in steps {

@@ -1,14 +1,12 @@
-import ./machine { Changes, Memory, Program, memory_size }
+import ./drawn { one_call }
+import ./machine { Memory, memory_size }
 import ./syntax
-
-fn one_call(service: Service, cnt: u16) -> Program {
-  [:set(Changes { dst: 0x1000, cnt }), :call(service)]
-}
 
 test "a retreat shows what was typed, what was unlocked and each register that moved" {
   var memory: Memory = [0; memory_size], events = List<Event>()
   memory[..3].copy_from("a\nb".bytes)
-  var kernel = Kernel.new([one_call(:print_text, 3), one_call(:copy_block, 2)], memory)
+  programs = [one_call(:print_text, 0, 0x1000, 3), one_call(:copy_block, 0, 0x1000, 2)]
+  var kernel = Kernel.new(programs, memory)
   var transcript = Transcript.new(["ann", "b"])
   for _ in 0..3 {
     kernel.tick(edit events)

@@ -1,4 +1,5 @@
 // What the tests' memory, programs and commands are made of.
+import ./commands { Command }
 import ./machine { Changes, Instruction, Memory, Program, Service }
 
 // The pattern repeats every 251 bytes, which is the largest prime that a byte can hold. So it never
@@ -62,4 +63,42 @@ fn instructions(piece: Piece) -> List<Instruction> {
     :measure => [:measure]
     :halt => [:halt]
   }
+}
+
+// What a drawn operator does. Commands that only look, such as `locks`, aren't drawn, since a test
+// can look after every step.
+pub type Intervention =
+  | run_to_end
+  | stop(Who)
+  | resume(Who)
+  | show(Who)
+  | pester(Who, ticks: Small)  // shows it after each of these ticks
+  | set(Who, pc: Small?, src: Place?, dst: Place?, cnt: Count?, acc: Small?)
+  | type_keys(List<Press>)
+  | set_echo(Bool)
+
+// Time passes before each intervention, or few would find a task in a call.
+pub data Step { ticks: Small, intervention: Intervention }
+
+// A drawn task may never end, so a test that can't tell stops a run to the end after this long.
+pub const longest_run = 20
+
+pub fn commands_of(step: Step) -> List<Command> {
+  var commands: List<Command> = [:run(step.ticks)]
+  match step.intervention {
+    :run_to_end => commands.push(:run(none))
+    :stop(id) => commands.push(:stop(id))
+    :resume(id) => commands.push(:resume(id))
+    :show(id) => commands.push(:show(id))
+    :pester(id, ticks) => for _ in 0..ticks { commands.extend([:run(1), :show(id)]) }
+    :set(id, pc, src, dst, cnt, acc) => {
+      var changes = Changes { pc, src: src?.address, dst: dst?.address, cnt, acc }
+      if changes == Changes {} { changes.acc = 0 }  // The command has to name a register.
+      commands.push(:set(id, changes))
+    }
+    :type_keys(presses) => commands.push(:type_keys(keys_of(presses)))
+    :set_echo(is_on) => commands.push(:set_echo(is_on))
+  }
+
+  commands
 }

@@ -1,17 +1,9 @@
 // Compares the kernel with the plain machine.
-import ./drawn { Count, Piece, Place, Press, Small, Who, keys_of, patterned_memory, program_of }
+import ./commands { Command }
+import ./drawn { Piece, Step, commands_of, longest_run, patterned_memory, program_of }
 import ./kernel { Event, Kernel }
-import ./machine { Changes, Program }
+import ./machine { Program, TaskId }
 import ./plain { PlainMachine, PlainTask }
-
-type Step =
-  | run(Small)
-  | stop(Who)
-  | resume(Who)
-  | type_keys(List<Press>)
-  | set_echo(Bool)
-  | pester(Who, ticks: Small)
-  | alter(Who, pc: Small?, src: Place?, dst: Place?, cnt: Count?)
 
 type Pair { real: Kernel, plain: PlainMachine }
 
@@ -30,13 +22,13 @@ fn Pair.run(edit self, ticks: Int) {
   }
 }
 
-fn Pair.stop(edit self, id: Who) {
+fn Pair.stop(edit self, id: TaskId) {
   _ = @real.stop(id)
   @plain.stop(id)
   @expect_agreement()
 }
 
-fn Pair.resume(edit self, id: Who) {
+fn Pair.resume(edit self, id: TaskId) {
   @real.resume(id)
   @plain.tasks[id].is_stopped = false
 }
@@ -45,6 +37,34 @@ fn Pair.set_echo(edit self, is_on: Bool) {
   @real.set_echo(is_on)
   @plain.is_echo_on = is_on
   @expect_agreement()
+}
+
+// Unlike the real commands, `show` and `set` resume even a task that was stopped. That keeps more
+// calls going.
+fn Pair.obey(edit self, command: Command) {
+  match command {
+    :run(ticks) => @run(ticks else longest_run)
+    :stop(id) => @stop(id)
+    :resume(id) => @resume(id)
+    :show(id) => {
+      @stop(id)
+      @resume(id)
+    }
+    :set(id, changes) => {
+      @stop(id)
+      @real.alter(id, changes)
+      @plain.alter(id, changes)
+      @resume(id)
+    }
+    :type_keys(keys) => {
+      @real.type_keys(keys)
+      @plain.keys.extend(keys)
+    }
+    :set_echo(is_on) => @set_echo(is_on)
+    :dump(_) | :keys | :locks | :paper => {}
+  }
+
+  expect @real.memory == @plain.memory
 }
 
 fn Pair.expect_agreement(self) {
@@ -63,33 +83,7 @@ test "three tasks and an operator agree with the plain machine" (
 ) {
   var pair = Pair.new(pieces.map(each_task => program_of(each_task)))
   pair.set_echo(is_echo_on)
-  for step in steps {
-    match step {
-      :run(ticks) => pair.run(ticks)
-      :stop(id) => pair.stop(id)
-      :resume(id) => pair.resume(id)
-      :type_keys(presses) => {
-        pair.real.type_keys(keys_of(presses))
-        pair.plain.keys.extend(keys_of(presses))
-      }
-      :set_echo(is_on) => pair.set_echo(is_on)
-      :pester(id, ticks) => for _ in 0..ticks {
-        pair.run(1)
-        pair.stop(id)
-        pair.resume(id)
-      }
-      :alter(id, pc, src, dst, cnt) => {
-        changes = Changes { pc, src: src?.address, dst: dst?.address, cnt }
-        pair.stop(id)
-        pair.real.alter(id, changes)
-        pair.plain.alter(id, changes)
-        pair.resume(id)
-      }
-    }
-
-    expect pair.real.memory == pair.plain.memory
-  }
-
+  for command in steps.flat_map(commands_of) { pair.obey(command) }
   pair.run(60)
   for id in 0..3 { pair.stop(id) }
   expect pair.real.memory == pair.plain.memory

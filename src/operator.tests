@@ -1,27 +1,14 @@
 // Runs drawn scripts as the program does, from their text, and compares each command's whole reply
 // with the plain machine's.
+import ./commands { Command }
 import ./drawn {
-  Count, Piece, Place, Press, Small, Who, keys_of, looping_program_of, patterned_memory, program_of,
+  Count, Piece, Place, Press, Small, Step, Who, commands_of, looping_program_of, patterned_memory,
+  program_of,
 }
-import ./machine { Changes, Instruction, Program, Service }
+import ./machine { Changes, Instruction, Program, Service, TaskId }
 import ./plain { PlainMachine, PlainTask, hex, lock_names, names, spelled }
 import ./script
 import ./session { Session }
-
-type Order =
-  | run_to_end
-  | stop(Who)
-  | resume(Who)
-  | show(Who)
-  | set(Who, pc: Small?, src: Place?, dst: Place?, cnt: Count?, acc: Small?)
-  | type_keys(List<Press>)
-  | set_echo(Bool)
-  | keys
-  | locks
-  | paper
-
-// Time passes before each order, or few would find a task in a call.
-data Step { ticks: Small, order: Order }
 
 // The script so far, and the reply that each of its commands should get.
 type Rehearsal { plain: PlainMachine, source: Text = "", replies: List<Text> = [] }
@@ -78,9 +65,13 @@ fn Rehearsal.add(edit self, command: Str) {
   @replies.push(replace(edit @plain.transcript, ""))
 }
 
-fn Rehearsal.follow(edit self, order: Order) {
-  match order {
-    :run_to_end => {
+fn Rehearsal.follow(edit self, command: Command) {
+  match command {
+    :run(some(ticks)) => {
+      run(edit @plain, ticks)
+      @add("run {ticks}")
+    }
+    :run(none) => {
       var trial = copy @plain
       run(edit trial, 200)
       if not is_idle(trial) { return }  // It may never end.
@@ -100,20 +91,19 @@ fn Rehearsal.follow(edit self, order: Order) {
       visit(edit @plain, id, Changes {}, "has")
       @add("show {names[id]}")
     }
-    :set(id, pc, src, dst, cnt, acc) => {
-      var changes = Changes { pc, src: src?.address, dst: dst?.address, cnt, acc }
-      if changes == Changes {} { changes.acc = 0 }  // The command has to name a register.
+    :set(id, changes) => {
       visit(edit @plain, id, changes, "now has")
       @add("set {names[id]}{changes_text(changes)}")
     }
-    :type_keys(presses) => {
-      @plain.keys.extend(keys_of(presses))
-      @add("type \"{spelled(keys_of(presses))}\"")
+    :type_keys(keys) => {
+      @plain.keys.extend(keys)
+      @add("type \"{spelled(keys)}\"")
     }
     :set_echo(is_on) => {
       @plain.is_echo_on = is_on
       @add(if is_on { "echo on" } else { "echo off" })
     }
+    :dump(_) => panic("a dump names its place, so `expect_the_same_replies` adds it")
     :keys => {
       @plain.announce("unread keys \"{spelled(@plain.keys)}\"")
       @add("keys")
@@ -150,13 +140,13 @@ fn run(edit plain: PlainMachine, ticks: Int) {
   if reason_to_end(plain) is some(reason) { plain.announce(Text(reason)) }
 }
 
-fn resume(edit plain: PlainMachine, id: Who) {
+fn resume(edit plain: PlainMachine, id: TaskId) {
   if not plain.tasks[id].is_stopped { return plain.say(id, "is already running") }
   plain.tasks[id].is_stopped = false
   plain.say(id, "resumes at pc={plain.tasks[id].registers.pc}")
 }
 
-fn visit(edit plain: PlainMachine, id: Who, changes: Changes, verb: Str) {
+fn visit(edit plain: PlainMachine, id: TaskId, changes: Changes, verb: Str) {
   was_stopped = plain.tasks[id].is_stopped
   plain.stop(id)
   plain.alter(id, changes)
@@ -200,14 +190,13 @@ fn dump(edit plain: PlainMachine, start: Int, size: Int) {
   }
 }
 
-// Ends by showing every task, the keys, the paper and the memory that the calls were aimed at.
+// Looks at the locks, the keys and the paper after every step. Ends by stopping every task, and
+// showing the memory that the calls were aimed at.
 fn expect_the_same_replies(programs: [Program], steps: [Step]) {
   var rehearsal = Rehearsal.new(programs)
-  ending = [Order.locks, :stop(0), :stop(1), :stop(2), :locks, :keys, :paper]
-  for Step { ticks, order } in steps + ending.map(order => Step { ticks: 3, order }) {
-    run(edit rehearsal.plain, ticks)
-    rehearsal.add("run {ticks}")
-    rehearsal.follow(order)
+  ending = [0, 1, 2].map(id => Step { ticks: 3, intervention: :stop(Who(id)) })
+  for step in steps + ending {
+    for command in commands_of(step) + [:locks, :keys, :paper] { rehearsal.follow(command) }
   }
 
   for place in Place.all {
@@ -248,7 +237,7 @@ test "drawn readers get the plain machine's transcript" (
   })
 
   expect_the_same_replies(programs, steps.flat_map(((presses, step)) => [
-    Step { ticks: 1, order: :type_keys(presses) },
+    Step { ticks: 1, intervention: :type_keys(presses) },
     step,
   ]))
 }
@@ -265,8 +254,8 @@ test "drawn readers and printers get the plain machine's transcript as echo is s
   })
 
   expect_the_same_replies(programs, steps.flat_map(((presses, is_on, step)) => [
-    Step { ticks: 0, order: :type_keys(presses) },
-    Step { ticks: 2, order: :set_echo(is_on) },
+    Step { ticks: 0, intervention: :type_keys(presses) },
+    Step { ticks: 2, intervention: :set_echo(is_on) },
     step,
   ]))
 }
@@ -283,11 +272,10 @@ test "large numbers are written as the plain machine writes them" (
 ) {
   program = Program([:set(Changes { cnt, acc }), :call(service)])
   var rehearsal = Rehearsal.new([program, program, program])
-  rehearsal.follow(:type_keys(List.filled(if service is :read_keys { ticks } else { 0 }, Press.a)))
-  for order in [Order.show(0), :stop(1), :locks] {
-    run(edit rehearsal.plain, ticks)
-    rehearsal.add("run {ticks}")
-    rehearsal.follow(order)
+  rehearsal.follow(:type_keys(List.filled(if service is :read_keys { ticks } else { 0 }, u8('a'))))
+  for command in [Command.show(0), :stop(1), :locks] {
+    rehearsal.follow(:run(ticks))
+    rehearsal.follow(command)
   }
 
   rehearsal.perform()
@@ -302,8 +290,7 @@ test "a long run loses and repeats nothing" {
   ]
   program = looping_program_of(busy)
   var rehearsal = Rehearsal.new([program, program, program])
-  run(edit rehearsal.plain, 9000)
-  rehearsal.add("run 9000")
+  rehearsal.follow(:run(9000))
   rehearsal.follow(:paper)
   expect rehearsal.replies[0].size > 2 * 65536
   rehearsal.perform()

@@ -1,5 +1,6 @@
 import ./drawn {
-  Count, Piece, Place, Press, Small, Who, keys_of, looping_program_of, patterned_memory, program_of,
+  Count, Piece, Press, Step, commands_of, keys_of, longest_run, looping_program_of,
+  patterned_memory, program_of,
 }
 import ./machine { Memory }
 import ./plain { lock_names, names }
@@ -394,34 +395,20 @@ fn Session.obey_with_auditor(edit self, command: Command, edit auditor: Auditor)
   }
 }
 
-type Interruption =
-  | stop
-  | resume
-  | show
-  | set(src: Place?, dst: Place?, cnt: Count?)
-  | set_echo(Bool)
-
 test "the transcript's retreats tell what was really moved and unlocked" (
   pieces: [List<Piece>; 3],
-  steps: List<(List<Press>, Small, Who, Interruption)>,
+  steps: List<(List<Press>, Step)>,
 ) {
   memory = patterned_memory()
   programs = pieces.map(each_task => program_of(each_task))
   var session = Session { kernel: Kernel.new(programs, memory), transcript: Transcript.new(names) }
   var auditor = Auditor { memory }, all_keys = List<u8>()
-  for (presses, ticks, id, interruption) in steps {
-    all_keys.extend(keys_of(presses))
-    session.obey_with_auditor(:type_keys(keys_of(presses)), edit auditor)
-    session.obey_with_auditor(:run(ticks), edit auditor)
-    command: Command = match interruption {
-      :stop => :stop(id)
-      :resume => :resume(id)
-      :show => :show(id)
-      :set_echo(is_on) => :set_echo(is_on)
-      :set(src, dst, cnt) => :set(id, Changes { src: src?.address, dst: dst?.address, cnt })
+  for (presses, step) in steps {
+    for command in [Command.type_keys(keys_of(presses))] + commands_of(step) {
+      if command is :type_keys(keys) { all_keys.extend(keys) }
+      bounded: Command = if command is :run(none) { :run(longest_run) } else { command }
+      session.obey_with_auditor(bounded, edit auditor)
     }
-
-    session.obey_with_auditor(command, edit auditor)
   }
 
   for id in 0..3 { session.obey_with_auditor(:stop(id), edit auditor) }

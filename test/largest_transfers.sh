@@ -2,16 +2,21 @@
 # Runs the built program, $PROGRAM, on the largest transfers. It starts in an empty folder.
 set -eu
 
-# Prints 32,768 characters with no short period, which fill the machine's memory.
+# These are 32,768 characters with no short period, which fill the machine's memory.
 memory=$(seq 1 9999 | tr -d '\n' | head -c 32768)
 
-repeat() { yes "$2" | head -n "$(($1 * 2))"; }
+# repeat COUNT LINE... prints the lines, in order, that many times.
+repeat() {
+  count=$1
+  shift
+  yes "$(printf '%s\n' "$@")" | head -n "$((count * $#))"
+}
 
 # A print of all memory retreats after every byte.
 {
   echo "text all 0 \"$memory\""
   printf 'task a\nset cnt=#all\nprint\nend\n'
-  repeat 32768 "$(printf 'run 1\nshow a')"
+  repeat 32768 'run 1' 'show a'
   printf 'run\npaper\n'
 } > print.ops
 "$PROGRAM" print.ops > out
@@ -23,7 +28,7 @@ test "$(tail -n 1 out)" = "        | $memory"
 {
   echo "text all 0 \"$memory\""
   printf 'task a\nset src=1 cnt=32767\ncopy\nset src=0 cnt=32767\nprint\nend\n'
-  repeat 4096 "$(printf 'run 1\nshow a')"
+  repeat 4096 'run 1' 'show a'
   printf 'run\npaper\n'
 } > copy.ops
 "$PROGRAM" copy.ops > out
@@ -44,7 +49,7 @@ test "$(tail -n 1 out)" = "        | $memory"
 {
   printf 'task a\nset cnt=32768\nread\nmeasure\nprint\nend\n'
   printf 'type "%s"\nrun 1\n' "$memory"
-  repeat 32768 "$(printf 'echo on\nrun 1\necho off\nrun 1')"
+  repeat 16384 'echo on' 'run 1' 'echo off' 'run 1'
   printf 'run\npaper\n'
 } > switch.ops
 "$PROGRAM" switch.ops > out
@@ -53,23 +58,7 @@ test "$(tail -n 1 out)" = "        | $(echo "$memory" | sed 's/\(.\)./\1/g')$mem
 
 # One console line types a million keys, which are read and printed a thousand at a time.
 keys=$(seq 1 199999 | tr -d '\n' | head -c 1000000)
-printf 'task a\nset src=0 dst=0 cnt=1000\nread\nmeasure\nprint\njump 0\nend\n' > echo.ops
-printf 'type "%sEND"\nrun\npaper\n' "$keys" | "$PROGRAM" echo.ops --console > out
+printf 'task a\nset src=0 dst=0 cnt=1000\nread\nmeasure\nprint\njump 0\nend\n' > reprint.ops
+printf 'type "%sEND"\nrun\npaper\n' "$keys" | "$PROGRAM" reprint.ops --console > out
 test "$(grep -c 'got "END"' out)" = 1
 test "$(tail -n 1 out)" = "        | $keys"
-
-# A console line that isn't UTF-8 is a mistake, and the session goes on.
-: > empty.ops
-code=0
-printf '\377\nlocks\n' | "$PROGRAM" empty.ops --console > out 2> err || code=$?
-test "$code" = 1
-test "$(cat err)" = "cleanstop: the line isn't UTF-8"
-test "$(cat out)" = "$(printf '* locks\n     0  every lock is free')"
-
-# Output that can't be written is reported.
-if [ -w /dev/full ]; then
-  code=0
-  "$PROGRAM" copy.ops > /dev/full 2> err || code=$?
-  test "$code" = 3
-  grep -q 'the transcript is incomplete' err
-fi

@@ -216,7 +216,7 @@ The claims on commands cover those that finish and whose transcript could be wri
 - Reading scripts, the command line, the console and the exit codes. Generated tasks have labels on
   any of their lines, and generated scripts and console input have any mixture of line endings.
   Generated scripts also have bytes that aren't UTF-8, on any line.
-- Ctrl-C, on a simulated terminal and on a real one (test/terminal.py, which needs Python 3).
+- Ctrl-C, on a simulated terminal and on a real one (test/ctrl_c.py, which needs Python 3).
   Generated runs are broken into, and their transcript and kernel are compared with a counted run's.
   It's pressed over and over during generated commands, in the script and typed ahead.
 - The terminal's modes, and Ctrl-C after `fg`, in generated sessions under bash and dash

@@ -1,6 +1,6 @@
 #!/bin/sh
-# Runs the built program, $PROGRAM, with bad bytes at the console, and with a full disk. It starts in
-# an empty folder.
+# Runs the built program, $PROGRAM, with bad bytes at the console, and with a full disk. It starts
+# in an empty folder.
 set -eu
 
 # A console line that isn't UTF-8 is a mistake, and the session goes on.

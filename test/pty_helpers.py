@@ -1,4 +1,4 @@
-# Real terminals, for the scripts that try the built program, $PROGRAM, on one.
+# Helpers for the scripts that try the built program, $PROGRAM, on a real terminal.
 import os
 import pty
 import re
@@ -49,9 +49,9 @@ class Terminal:
     # Gives the program time to get to work on a command, even on a busy machine.
     def wait_for_noflsh(self):
         deadline = time.monotonic() + 2
-        time.sleep(0.05)
+        time.sleep(0.05)  # noflsh may be on already, so the loop alone might not wait at all.
         while not self.modes()[3] & termios.NOFLSH and time.monotonic() < deadline:
-            time.sleep(0.01)
+            time.sleep(0.01)  # Nothing says when the modes change, so this polls.
 
     def type(self, keys):
         os.write(self.terminal, keys.encode())
@@ -110,12 +110,11 @@ class Shell(Terminal):
         self.shown += text
         return text
 
-    # Meanwhile the terminal reads more slowly than the program can write.
     def wait_until(self, is_ready):
         deadline = time.monotonic() + 10
         while not is_ready():
             assert time.monotonic() < deadline, f"still waiting after {self.shown[-500:]!r}"
-            time.sleep(0.002)
+            time.sleep(0.002)  # This keeps the terminal slower than the program.
             self.read(0)
 
     def has_terminal(self):
@@ -158,7 +157,7 @@ class Shell(Terminal):
         self.type(f"{command}\n")
         with open(os.open(f"/proc/{self.job}/fd/0", os.O_RDONLY | os.O_NOCTTY)) as keys:
             self.wait_until(lambda: "\n" in self.shown and not select.select([keys], [], [], 0)[0])
-        time.sleep(0.05)
+        time.sleep(0.05)  # It has read the line, but may not have started on it yet.
 
     def suspend(self):
         self.type(CTRL_Z)
@@ -191,3 +190,11 @@ def save(name, script):
 
 def transcript(script):
     return subprocess.check_output([PROGRAM, save("piped.ops", script)], text=True)
+
+
+# Runs each of a script's functions whose name starts with test_, in order, until one fails.
+def run_tests(names):
+    for name, test in names.items():
+        if name.startswith("test_"):
+            print(name, flush=True)
+            test()

@@ -23,8 +23,8 @@
 9. While my script or a command is being obeyed, Ctrl-C loses no transcript and nothing that I typed
    ahead. If it breaks into a run, the clock, tasks, locks, memory, paper and keys are exactly as if
    I had asked for just the ticks that passed, so it stops no task and makes no call retreat.
-10. At every prompt, and after I leave, the terminal has the modes that my shell gives any program in
-    the foreground, however I've moved the program between foreground and background. The one
+10. At every prompt, and after I leave, the terminal has the modes that my shell gives any program
+    in the foreground, however I've moved the program between foreground and background. The one
     exception is a `stty noflsh` that I enter while a command is suspended, which needn't last.
 
 ## Other rules
@@ -33,7 +33,7 @@ Calls and runs:
   a restart costs no time if its locks are still free. One with `cnt=0` takes one tick and no locks.
 - Locks are taken in this order: the teletype's, the keyboard's, and then the banks', rising. A call
   keeps those that it has while it waits for the next.
-- A copy, print or sleep returns with its addresses just past the bytes that it moved, and `cnt` at 0.
+- A copy, print or sleep returns with `cnt` at 0, and its addresses just past what it moved.
 - A copy whose blocks overlap goes upward a byte at a time, so a destination just above the source
   repeats the first bytes. Where it's split makes no difference.
 - A task that has halted or faulted is simply stopped, with `pc` at that instruction, and does the
@@ -41,7 +41,8 @@ Calls and runs:
 - A read that runs out of keys keeps its locks until its next turn. When a read returns, a later
   task's read can take the next key in the same tick.
 - A read also keeps its locks until its next turn when the echo switch changes. If the switch has
-  been put back by then, it just goes on, and if there's no key, it retreats once and waits for keys.
+  been put back by then, it just goes on, and if there's no key, it retreats once and waits for
+  keys.
 - The clock stands still while there's nothing to run. A `run` ends then and says why, even if its
   count has just run out.
 
@@ -52,16 +53,17 @@ Scripts and the transcript:
   comment. A byte-order mark at the start of a script or of the console's input is skipped.
 - Line endings may be mixed, at the console too. A bare CR ends a line even inside a string, so
   `\x0d` is the way to give that byte.
-- What a print printed appears in the transcript when it returns or retreats, though `paper` shows it
-  sooner. So does what a read got, which is the keys themselves, whatever has overwritten them since.
+- What a print printed appears in the transcript when it returns or retreats, though `paper` shows
+  it sooner. So does what a read got, which is the keys themselves, whatever has overwritten them
+  since.
 - No number in a transcript has a comma in it.
 
 The console at a terminal:
 - Ctrl-C ends a `run` with no noticeable delay, and `run is interrupted` has a line of its own. A
-  press at any other time never cuts a later run short, and no press changes the exit code. But until
-  the script has been read, Ctrl-C ends the program.
-- A line that was typed ahead follows straight on from the command before. Its `* ` is shown, but the
-  console doesn't wait there, so that isn't a prompt for rules 9 and 10.
+  press at any other time never cuts a later run short, and no press changes the exit code. But
+  until the script has been read, Ctrl-C ends the program.
+- A line that was typed ahead follows straight on from the command before. Its `* ` is shown, but
+  the console doesn't wait there, so that isn't a prompt for rules 9 and 10.
 - Started with `&`, the console stops before its script, until `fg`. After `bg` it goes on with the
   script or the command that's under way, and stops when it comes to the prompt.
 - After `fg`, the program takes about 5 ms to set `noflsh` again.

@@ -5,7 +5,7 @@
 ;     paper
 ;
 ; Try typing half of a name, without the \n. The read retreats by itself, and takes the rest later.
-; Echo is on, so the name is typed on the paper as it's read. Enter `echo off` to hide it.
+; Echo is on, so the name is put on the paper as it's read. Enter `echo off` to hide it.
 text ask   0x1000 "WHAT IS YOUR NAME?\n"
 text hello 0x1020 "HELLO, "
 text name  0x2000 ""

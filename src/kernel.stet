@@ -7,8 +7,8 @@ import ./key_queue { KeyQueue }
 import ./locks { Lock, LockSet, Locks, is_needed, lock_count }
 import ./machine { Changes, Memory, Program, Registers, Service, TaskId }
 import ./meaning {
-  burst, echoed, echoes, ends_line, fits, keys_taken, lacks_key, memory_after, needs,
-  shows_remainder, stepped, printed,
+  burst, echoed, echoes, ends_line, fits, keys_taken, lacks_key, memory_after, needs, printed,
+  shows_remainder, stepped,
 }
 
 pub type State =

@@ -3,7 +3,7 @@
 // end.
 import ./kernel { Event, Kernel, apparent }
 import ./machine { Registers, Service }
-import ./meaning { copied, fits, memory_after, shows_remainder, printed }
+import ./meaning { copied, fits, memory_after, printed, shows_remainder }
 import ./moves { units_in }
 
 // Runs a lone task's copy, print or sleep for as many ticks as `stops` has items, or until it

@@ -2,8 +2,8 @@
 // often. None of this runs.
 import ./machine { Program, Registers, Service, TaskId }
 import ./meaning {
-  burst, echoed, ends_line, fits, has_destination, has_source, keys_taken, memory_after,
-  shows_remainder, stepped, printed,
+  burst, echoed, ends_line, fits, has_destination, has_source, keys_taken, memory_after, printed,
+  shows_remainder, stepped,
 }
 
 // One byte that a task copies or prints, one key that it reads, or one tick that it sleeps.
